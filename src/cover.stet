@@ -1,0 +1,52 @@
+// Layers of cover, and the contracts by which insurers sell them to one another.
+import ./insurers { Pounds, Seat }
+
+// The part of a loss between two amounts.
+pub data Layer { from: Pounds, to: Pounds } where from < to
+
+// The most that a layer pays for one breakdown.
+pub fn Layer.limit(self) -> Pounds { @to - @from }
+
+// Returns the part of a bill that falls in this layer.
+pub fn Layer.share_of(self, bill: Int) -> Pounds {
+  claim result == part_between(self, bill)
+
+  if bill <= @from { 0 } else { min(bill, @to) - @from }
+}
+
+pub spec fn part_between(layer: Layer, bill: Int) -> Int {
+  min(bill, layer.to) - min(bill, layer.from)
+}
+
+pub fn Layer.overlaps(self, other: Layer) -> Bool { @from < other.to and other.from < @to }
+
+// The buyer pays the premium each shift, and the seller takes that layer of the buyer's bills.
+pub data Contract { buyer: Seat, seller: Seat, layer: Layer, premium: Pounds } where buyer != seller
+
+// The contracts in force on one shaft, oldest first.
+pub type Cover { pub readonly contracts: List<Contract> = [] }
+  claim covers_nothing_twice(@contracts)
+
+// If a buyer's layers overlapped, it could collect twice for one pound, and profit by a breakdown.
+pub spec fn covers_nothing_twice(contracts: [Contract]) -> Bool {
+  every later in 0..contracts.size {
+    every earlier in 0..later {
+      contracts[earlier].buyer != contracts[later].buyer
+        or not contracts[earlier].layer.overlaps(contracts[later].layer)
+    }
+  }
+}
+
+pub fn Cover.new() -> Cover { Cover {} }
+
+// Says whether the buyer has yet to buy any part of this layer.
+pub fn Cover.has_room(self, buyer: Seat, layer: Layer) -> Bool {
+  @contracts.all(held => held.buyer != buyer or not held.layer.overlaps(layer))
+}
+
+pub fn Cover.add(edit self, contract: Contract) {
+  require @has_room(contract.buyer, contract.layer)
+  claim @contracts == old @contracts + [contract]
+
+  @contracts.push(contract)
+}

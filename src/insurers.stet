@@ -1,0 +1,8 @@
+// The four insurers, who are known by their seats at the table.
+
+pub const seat_count = 4
+
+pub type Seat = Int where 0 <= it < seat_count
+
+// All money is in whole pounds, so nothing is ever lost to rounding.
+pub type Pounds = Int where it >= 0
