@@ -50,3 +50,14 @@ pub fn Cover.add(edit self, contract: Contract) {
 
   @contracts.push(contract)
 }
+
+// What a contract's seller owes or pays its buyer for one breakdown.
+pub data Payout { contract: Contract, amount: Int }
+
+pub spec fn as_seller(payouts: [Payout], seat: Int) -> Int {
+  payouts.sum(payout => if payout.contract.seller == seat { payout.amount } else { 0 })
+}
+
+pub spec fn as_buyer(payouts: [Payout], seat: Int) -> Int {
+  payouts.sum(payout => if payout.contract.buyer == seat { payout.amount } else { 0 })
+}

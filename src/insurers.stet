@@ -6,3 +6,6 @@ pub type Seat = Int where 0 <= it < seat_count
 
 // All money is in whole pounds, so nothing is ever lost to rounding.
 pub type Pounds = Int where it >= 0
+
+// An amount for each seat.
+pub type Amounts = [Pounds; seat_count]

@@ -1,0 +1,52 @@
+import arrays
+import ./fixtures { Deal, Small, cover_of, tangle_of }
+
+fn route(journey: Journey) -> List<(Int, Int)> {
+  journey.hops.map(hop => (hop.position, hop.amount))
+}
+
+test "a bill passes down a chain of layers" {
+  journey = follow([500, 0, 0, 0], cover_of([(1, 2, 200, 900), (0, 1, 100, 400)]))
+  expect route(journey) == [(1, 300), (0, 100)]
+  expect journey.held == [200, 200, 100, 0]
+}
+
+test "a bill goes round a circle until a layer is used up" {
+  journey = follow([250, 0, 0, 0], cover_of([(0, 1, 100, 350), (1, 0, 100, 500)]))
+  expect route(journey) == [(0, 150), (1, 50), (0, 50), (1, 50), (0, 50), (1, 50)]
+  expect journey.held == [150, 100, 0, 0]
+}
+
+test "a circle makes no bill out of nothing" {
+  journey = follow([0, 0, 300, 0], cover_of([(0, 1, 0, 500), (1, 0, 0, 500)]))
+  expect journey.hops.is_empty()
+}
+
+test "the bill rests where it would if it traveled a pound at a time" (
+  claims: [Small; seat_count],
+  deals: List<Deal>,
+) {
+  cover = tangle_of(deals)
+  var seen = [0; seat_count], held = [0; seat_count]
+  var owed = List.filled(cover.contracts.size, 0)
+  for first, claimed in claims {
+    for _ in 0..claimed {
+      var holder: Int = first
+      loop {
+        seen[holder] += 1
+        position = cover.contracts.find_where(contract => {
+          contract.buyer == holder and contract.layer.from < seen[holder] <= contract.layer.to
+        }) else break
+
+        owed[position] += 1
+        holder = cover.contracts[position].seller
+      }
+
+      held[holder] += 1
+    }
+  }
+
+  journey = follow(arrays.map(claims, claimed => insurers.Pounds(claimed)), cover)
+  expect journey.held == held
+  expect journey.owed.map(payout => payout.amount) == owed
+}
