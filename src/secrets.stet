@@ -1,0 +1,48 @@
+// All that's hidden: each frame's condition, who has inspected which, and the luck still to come.
+import arrays
+import random { Rng }
+import ./insurers { Seat, seat_count }
+import ./mill { Condition, Frame, Inspection, Outcome, Shaft, frames_per_shaft, shaft_count }
+
+type Conditions = [[Condition; frames_per_shaft]; shaft_count]
+
+pub type Secrets { conditions: Conditions, inspections: [List<Inspection>; seat_count], luck: Rng }
+
+pub fn Secrets.new(take luck: Rng) -> Secrets {
+  var conditions: Conditions = [[:sound; frames_per_shaft]; shaft_count]
+  for edit row in conditions {
+    for edit condition in row { condition = deal_condition(edit luck) }
+  }
+
+  inspections: [List<Inspection>; seat_count] =
+    arrays.filled_by(_ => inspect(conditions, edit luck))
+  Secrets { conditions, inspections, luck }
+}
+
+fn deal_condition(edit luck: Rng) -> Condition {
+  weights = Condition.all.map(condition => F64(condition.dealt_percent))
+  Condition.all[luck.weighted(weights) else panic("the conditions' chances are positive")]
+}
+
+// An insurer sees one frame of each shaft. Two insurers may have seen the same one.
+fn inspect(conditions: Conditions, edit luck: Rng) -> List<Inspection> {
+  Shaft.all.map(shaft => {
+    place = luck.below(frames_per_shaft)
+    Inspection { frame: Frame { shaft, place }, condition: conditions[Int(shaft)][place] }
+  })
+}
+
+pub fn Secrets.inspected_by(self, seat: Seat) -> List<Inspection> { @inspections[seat] }
+
+// Runs a shaft for one shift.
+pub fn Secrets.spin(edit self, shaft: Shaft) -> Outcome {
+  var outcome = Outcome { snapped: [false; frames_per_shaft] }
+  for place, condition in @conditions[Int(shaft)] {
+    if @luck.below(100) < condition.snap_percent {
+      outcome.snapped[place] = true
+      if @luck.below(100) < shaft.jam_percent { outcome.is_jammed = true }
+    }
+  }
+
+  outcome
+}

@@ -1,0 +1,20 @@
+test "each insurer has seen the true condition of one frame on each shaft" (seed: u32, seat: Seat) {
+  secrets = Secrets(random.new(seed))
+  expect secrets.inspected_by(seat).map(seen => seen.frame.shaft) == [:a, :b, :c]
+  for seen in secrets.inspected_by(seat) {
+    expect seen.condition == secrets.conditions[Int(seen.frame.shaft)][seen.frame.place]
+  }
+}
+
+test "threads snap and shafts jam as often as the tables say" {
+  var secrets = Secrets(random.new(1))
+  secrets.conditions[Int(Shaft.c)] = [:sound, :worn, :rickety, :sound]
+  outcomes = List.filled_by(20_000, _ => secrets.spin(:c))
+  for place, expected in [800, 3000, 8000, 800] {
+    expect (outcomes.count(outcome => outcome.snapped[place]) - expected).abs() < 150
+  }
+
+  // 1 - 0.972 * 0.895 * 0.72 * 0.972 is 39.1%.
+  expect (outcomes.count(outcome => outcome.is_jammed) - 7824).abs() < 150
+  expect outcomes.all(outcome => outcome.snapped.has(true) or not outcome.is_jammed)
+}
