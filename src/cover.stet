@@ -51,6 +51,15 @@ pub fn Cover.add(edit self, contract: Contract) {
   @contracts.push(contract)
 }
 
+pub fn Cover.remove(edit self, position: Int) -> Contract { @contracts.remove(position) }
+
+pub fn Cover.remove_party(edit self, seat: Seat) {
+  for position in reverse 0..@contracts.size {
+    contract = @contracts[position]
+    if contract.buyer == seat or contract.seller == seat { _ = @remove(position) }
+  }
+}
+
 // What a contract's seller owes or pays its buyer for one breakdown.
 pub data Payout { contract: Contract, amount: Int }
 

@@ -1,6 +1,10 @@
-// Contracts for the tests, written briefly or generated.
+// Contracts, markets and outcomes for the tests.
+import arrays
+import ./book { Book, Quote }
 import ./cover { Contract, Cover, Layer }
 import ./insurers { Pounds, Seat, seat_count }
+import ./market { Market }
+import ./mill { Frame, Outcome, Shaft }
 
 // Each deal is a buyer, a seller, and the two amounts of a layer.
 pub fn cover_of(deals: [(Seat, Seat, Pounds, Pounds)]) -> Cover {
@@ -29,3 +33,17 @@ pub fn tangle_of(deals: [Deal]) -> Cover {
 
   cover
 }
+
+// Every shaft has frames worth 100, 200, 300 and 400, and nothing is insured.
+pub fn empty_market() -> Market { Market(arrays.filled_by(_ => Book([100, 200, 300, 400]))) }
+
+// Gives the frames of a shaft to these insurers, at 10 a shift each.
+pub fn insure(edit market: Market, shaft: Shaft, insurers: [Seat]) {
+  for place, seat in insurers {
+    _ = market.award(Frame { shaft, place }, [Quote { seat, premium: 10 }])
+  }
+}
+
+pub const quiet = Outcome { snapped: [false, false, false, false] }
+pub const first_snaps = Outcome { snapped: [true, false, false, false] }
+pub const first_jams = Outcome { ..first_snaps, is_jammed: true }

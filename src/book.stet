@@ -1,0 +1,64 @@
+// The public record of one shaft: its frames, who insures them, and the cover that's been traded.
+import arrays
+import ./cover { Cover }
+import ./insurers { Pounds, Seat, seat_count }
+import ./mill { Outcome, frames_per_shaft }
+import ./settlement { Bill }
+
+// An insurer's price for a risk, as a premium for each shift.
+pub data Quote { seat: Seat, premium: Pounds }
+
+pub data Listing {
+  value: Pounds,  // What the mill loses each time that this frame stops.
+  policy: Quote? = none,
+  snaps: Size = 0,
+}
+
+pub data Book { frames: [Listing; frames_per_shaft], cover: Cover, shifts_run: Size = 0 }
+
+pub fn Book.new(values: [Pounds; frames_per_shaft]) -> Book {
+  Book { frames: arrays.map(values, value => Listing { value }), cover: Cover() }
+}
+
+pub fn Book.value(self) -> Pounds { @frames.sum(listing => listing.value) }
+
+pub spec fn mill_loss(book: Book, outcome: Outcome) -> Int {
+  [0, 1, 2, 3].sum(place => {
+    if outcome.is_jammed or outcome.snapped.get(place) == true {
+      book.frames.get(place)?.value else 0
+    } else {
+      0
+    }
+  })
+}
+
+pub fn Book.bill(self, outcome: Outcome) -> Bill {
+  claim result.claims.sum() + result.uninsured == mill_loss(self, outcome)
+
+  var bill = Bill { claims: [0; seat_count] }
+  for place, listing in @frames {
+    if not outcome.stops(place) { continue }
+    if listing.policy is some(policy) {
+      bill.claims[policy.seat] += listing.value
+    } else {
+      bill.uninsured += listing.value
+    }
+  }
+
+  bill
+}
+
+pub fn Book.record(edit self, outcome: Outcome) {
+  @shifts_run += 1
+  for place, has_snapped in outcome.snapped {
+    if has_snapped { @frames[place].snaps += 1 }
+  }
+}
+
+// Ends an insurer's policies, and every contract that it bought or sold.
+pub fn Book.strike_off(edit self, seat: Seat) {
+  @cover.remove_party(seat)
+  for edit listing in @frames {
+    if listing.policy?.seat == seat { listing.policy = none }
+  }
+}

@@ -1,0 +1,121 @@
+// All that's public, and every movement of money.
+import ./book { Book, Quote, mill_loss }
+import ./cover { Contract, Layer }
+import ./insurers { Amounts, Pounds, Seat, seat_count }
+import ./mill { Frame, Outcome, Shaft, shaft_count }
+import ./settlement { Settlement, settle }
+
+pub const starting_cash = 600
+
+// Layers begin and end at multiples of this, as frames' values do.
+pub const layer_step = 50
+
+pub type Market {
+  pub readonly books: [Book; shaft_count],
+  pub readonly cash: Amounts = [starting_cash; seat_count],
+  pub readonly is_ruined: [Bool; seat_count] = [false; seat_count],
+  pub readonly mill_premiums: Int = 0,
+  pub readonly mill_losses: Int = 0,
+  pub readonly unpaid: Int = 0,
+}
+  // Money only enters as the mill's premiums, and only leaves as the part of its losses that's
+  // paid.
+  claim @cash.sum() == seat_count * starting_cash + @mill_premiums - (@mill_losses - @unpaid)
+
+pub fn Market.new(take books: [Book; shaft_count]) -> Market { Market { books } }
+
+pub fn Market.book(self, shaft: Shaft) -> read Book { @books[Int(shaft)] }
+
+// Gives a frame to the lowest bid, or the first of several. The mill won't pay more for a shift's
+// cover than it would lose by a stop, so it may take none.
+pub fn Market.award(edit self, frame: Frame, bids: [Quote]) -> Quote? {
+  edit listing = @books[Int(frame.shaft)].frames[frame.place]
+  listing.policy = bids.filter(bid => bid.premium <= listing.value).min_by(bid => bid.premium)
+  listing.policy
+}
+
+// A call for quotes on a layer of the buyer's bills from one shaft.
+pub data Request { buyer: Seat, shaft: Shaft, layer: Layer }
+
+pub fn Request.at(self, quote: Quote) -> Contract {
+  Contract { buyer: @buyer, seller: quote.seat, layer: @layer, premium: quote.premium }
+}
+
+pub type Refusal = off_step | above_shaft_value | already_covered
+
+pub fn Market.refusal(self, request: Request) -> Refusal? {
+  Request { buyer, shaft, layer } = request
+  if layer.from % layer_step != 0 or layer.to % layer_step != 0 { return :off_step }
+  if layer.to > @book(shaft).value() { return :above_shaft_value }
+  if not @book(shaft).cover.has_room(buyer, layer) { return :already_covered }
+  none
+}
+
+pub fn Market.sign(edit self, request: Request, quote: Quote) {
+  require @refusal(request) is none
+  require not @is_ruined[request.buyer] and not @is_ruined[quote.seat]
+
+  @books[Int(request.shaft)].cover.add(request.at(quote))
+}
+
+// Pays one shift's premiums, starting with the mill's. Returns the contracts that have lapsed
+// because their buyers couldn't pay.
+pub fn Market.pay_premiums(edit self) -> List<(Shaft, Contract)> {
+  for shaft in Shaft.all {
+    for policy in @book(shaft).frames.filter_map(listing => listing.policy) {
+      @cash[policy.seat] += policy.premium
+      @mill_premiums += policy.premium
+    }
+  }
+
+  var lapsed = List<(Shaft, Contract)>()
+  for shaft in Shaft.all {
+    var position = 0
+    while @book(shaft).cover.contracts.get(position) is some(contract) {
+      if @pay_premium(contract) {
+        position += 1
+      } else {
+        lapsed.push((shaft, @books[Int(shaft)].cover.remove(position)))
+      }
+    }
+  }
+
+  lapsed
+}
+
+fn Market.pay_premium(edit self, contract: Contract) -> Bool {
+  if @cash[contract.buyer] < contract.premium { return false }
+  @cash[contract.buyer] -= contract.premium
+  @cash[contract.seller] += contract.premium
+  true
+}
+
+// Records a shaft's shift and pays for what stopped. An insurer that can't pay in full is ruined,
+// but stays in the books until `wind_up`, so that it's still billed for the rest of the shift.
+pub fn Market.pay_for(edit self, shaft: Shaft, outcome: Outcome) -> Settlement {
+  // The cash that leaves the insurers, plus what goes unpaid, is the value of the stopped frames.
+  claim every seat in 0..seat_count { @cash[seat] == (old @cash)[seat] - result.borne[seat] }
+  claim result.borne.sum() + result.unpaid == mill_loss((old @books)[Int(shaft)], outcome)
+  claim @mill_losses == old @mill_losses + mill_loss((old @books)[Int(shaft)], outcome)
+  claim every payout in result.paid {
+    0 <= payout.amount <= payout.contract.layer.to - payout.contract.layer.from
+  }
+
+  bill = @book(shaft).bill(outcome)
+  settled = settle(bill, @book(shaft).cover, @cash)
+  for seat in 0..seat_count {
+    @cash[seat] -= settled.borne[seat]
+    if settled.shortfall(seat) > 0 { @is_ruined[seat] = true }
+  }
+
+  @mill_losses += bill.loss()
+  @unpaid += settled.unpaid
+  @books[Int(shaft)].record(outcome)
+  settled
+}
+
+pub fn Market.wind_up(edit self, seat: Seat) {
+  require @is_ruined[seat]
+
+  for edit book in @books { book.strike_off(seat) }
+}

@@ -1,0 +1,62 @@
+import ./fixtures { empty_market, first_jams, first_snaps, insure }
+
+fn on_shaft_a(buyer: Seat, from: Pounds, to: Pounds) -> Request {
+  Request { buyer, shaft: :a, layer: Layer { from, to } }
+}
+
+test "the first of the lowest bids wins, unless it's above the frame's value" {
+  var market = empty_market()
+  frame = Frame { shaft: :a, place: 0 }
+  expect market.award(frame, []) is none
+  expect market.award(frame, [Quote { seat: 1, premium: 101 }]) is none
+  bids = [
+    Quote { seat: 2, premium: 31 },
+    Quote { seat: 3, premium: 30 },
+    Quote { seat: 0, premium: 30 },
+  ]
+  expect market.award(frame, bids) == bids[1]
+}
+
+test "a layer has to be in steps, within the shaft's value and not yet covered" {
+  var market = empty_market()
+  market.sign(on_shaft_a(0, 100, 300), Quote { seat: 1, premium: 5 })
+  expect market.refusal(on_shaft_a(0, 300, 1000)) is none
+  expect market.refusal(on_shaft_a(0, 300, 1050)) == :above_shaft_value
+  expect market.refusal(on_shaft_a(0, 310, 400)) == :off_step
+  expect market.refusal(on_shaft_a(0, 250, 400)) == :already_covered
+}
+
+test "premiums are paid each shift, and a contract lapses if its buyer can't pay" {
+  var market = empty_market()
+  insure(edit market, :a, [0, 0, 1, 2])
+  market.sign(on_shaft_a(0, 0, 100), Quote { seat: 3, premium: 400 })
+  market.sign(on_shaft_a(0, 100, 200), Quote { seat: 1, premium: 5 })
+  expect market.pay_premiums().is_empty()
+  expect market.cash == [215, 615, 610, 1000]
+  expect market.pay_premiums().map(((_, contract)) => contract.seller) == [3]
+  expect market.cash == [230, 630, 620, 1000]
+  expect market.book(:a).cover.contracts.size == 1
+}
+
+test "a snap costs one frame, and a jam costs the whole shaft" {
+  var market = empty_market()
+  insure(edit market, :a, [0, 1, 2])
+  expect market.pay_for(:a, first_snaps).borne == [100, 0, 0, 0]
+  expect market.pay_for(:a, first_jams).borne == [100, 200, 300, 0]
+  expect (market.mill_losses, market.unpaid) == (1100, 400)
+  expect market.book(:a).frames.map(listing => listing.snaps) == [2, 0, 0, 0]
+}
+
+test "falling short ruins an insurer and ends its business, but paying its last pound doesn't" {
+  var market = empty_market()
+  insure(edit market, :a, [0, 0, 1, 1])
+  market.sign(on_shaft_a(1, 650, 700), Quote { seat: 2, premium: 5 })
+  market.sign(on_shaft_a(0, 900, 950), Quote { seat: 1, premium: 5 })
+  market.sign(on_shaft_a(0, 950, 1000), Quote { seat: 3, premium: 5 })
+  expect market.pay_for(:a, first_jams).unpaid == 50
+  market.wind_up(1)
+  expect market.book(:a).cover.contracts.map(contract => contract.seller) == [3]
+  expect market.pay_for(:a, first_jams).unpaid == 700
+  expect market.cash == [0, 0, 550, 600]
+  expect market.is_ruined == [false, true, false, false]
+}
