@@ -4,6 +4,8 @@ pub const seat_count = 4
 
 pub type Seat = Int where 0 <= it < seat_count
 
+pub const seats: [Seat; seat_count] = [0, 1, 2, 3]
+
 // All money is in whole pounds, so nothing is ever lost to rounding.
 pub type Pounds = Int where it >= 0
 

@@ -1,7 +1,7 @@
 // All that's public, and every movement of money.
 import ./book { Book, Quote, mill_loss }
 import ./cover { Contract, Layer }
-import ./insurers { Amounts, Pounds, Seat, seat_count }
+import ./insurers { Amounts, Pounds, Seat, seat_count, seats }
 import ./mill { Frame, Outcome, Shaft, shaft_count }
 import ./settlement { Settlement, settle }
 
@@ -14,6 +14,7 @@ pub type Market {
   pub readonly books: [Book; shaft_count],
   pub readonly cash: Amounts = [starting_cash; seat_count],
   pub readonly is_ruined: [Bool; seat_count] = [false; seat_count],
+  pub readonly requests: List<Request> = [],  // Every call for quotes so far.
   pub readonly mill_premiums: Int = 0,
   pub readonly mill_losses: Int = 0,
   pub readonly unpaid: Int = 0,
@@ -25,6 +26,9 @@ pub type Market {
 pub fn Market.new(take books: [Book; shaft_count]) -> Market { Market { books } }
 
 pub fn Market.book(self, shaft: Shaft) -> read Book { @books[Int(shaft)] }
+
+// The insurers that aren't ruined.
+pub fn Market.standing(self) -> List<Seat> { seats.filter(seat => not @is_ruined[seat]) }
 
 // Gives a frame to the lowest bid, or the first of several. The mill won't pay more for a shift's
 // cover than it would lose by a stop, so it may take none.
@@ -50,6 +54,8 @@ pub fn Market.refusal(self, request: Request) -> Refusal? {
   if not @book(shaft).cover.has_room(buyer, layer) { return :already_covered }
   none
 }
+
+pub fn Market.announce(edit self, request: Request) { @requests.push(request) }
 
 pub fn Market.sign(edit self, request: Request, quote: Quote) {
   require @refusal(request) is none

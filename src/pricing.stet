@@ -1,0 +1,131 @@
+// How a computer insurer prices risks and unloads them. Every decision is a method of a View.
+import ./book { Book, Quote }
+import ./cover { Layer }
+import ./insurers { Pounds, Seat, seat_count }
+import ./market { Market, Request, layer_step }
+import ./mill { Frame, Inspection, Shaft }
+import ./odds { Scenario, chance_that }
+import ./settlement { settle }
+
+// All that one insurer knows.
+pub data View { market: Market, seat: Seat, inspections: List<Inspection> }
+
+// `caution` is how much an insurer dislikes swings, and `markup` multiplies its costs into prices.
+data Temperament { caution: F64, markup: F64 }
+
+const temperaments: [Temperament; seat_count] = [
+  Temperament { caution: 0.8, markup: 1.10 },  // The player's clerk
+  Temperament { caution: 1.2, markup: 1.03 },  // Nervous
+  Temperament { caution: 0.8, markup: 1.10 },  // Steady
+  Temperament { caution: 0.5, markup: 1.15 },  // Bold
+]
+
+// An insurer feels this much richer than it is, so that one with no cash still has a price.
+const nerve = 100
+
+pub fn View.forecast(self, shaft: Shaft) -> List<Scenario> {
+  odds.forecast(@market.book(shaft), shaft, @inspections)
+}
+
+// What an insurer stands to lose on one shaft in one shift.
+pub data Exposure { mean: F64, variance: F64, worst: Int }
+
+// A loss includes what a seller would fail to pay this insurer. It also includes what this insurer
+// would fail to pay, or one that's nearly broke would think that every risk was free.
+pub fn View.exposure(self, book: Book, scenarios: [Scenario]) -> Exposure {
+  var mean = 0.0, mean_square = 0.0, worst = 0
+  for scenario in scenarios {
+    settled = settle(book.bill(scenario.outcome), book.cover, @market.cash)
+    loss = settled.borne[@seat] + settled.shortfall(@seat)
+    mean += scenario.chance * F64(loss)
+    mean_square += scenario.chance * F64(loss * loss)
+    worst = max(worst, loss)
+  }
+
+  Exposure { mean, variance: mean_square - mean * mean, worst }
+}
+
+// What this insurer would pay each shift to be rid of an exposure.
+fn View.cost(self, exposure: Exposure) -> F64 {
+  exposure.mean + temperaments[@seat].caution * exposure.variance / F64(@market.cash[@seat] + nerve)
+}
+
+// What it would cost this insurer to have `changed` in place of the shaft's book.
+fn View.cost_of_change(self, shaft: Shaft, changed: Book) -> F64 {
+  scenarios = @forecast(shaft)
+  @cost(@exposure(changed, scenarios)) - @cost(@exposure(@market.book(shaft), scenarios))
+}
+
+// Returns none if the premium would be more than the risk could ever pay.
+fn View.price(self, cost: F64, limit: Pounds) -> Quote? {
+  premium = try (cost * temperaments[@seat].markup).ceil().to_int(1, limit)
+  Quote { seat: @seat, premium }
+}
+
+pub fn View.bid(self, frame: Frame) -> Quote? uses nothing {
+  var insured = copy @market.book(frame.shaft)
+  insured.frames[frame.place].policy = Quote { seat: @seat, premium: 0 }
+  @price(@cost_of_change(frame.shaft, insured), insured.frames[frame.place].value)
+}
+
+// The shaft's book as it would be if this seller took the layer.
+pub fn View.book_with(self, request: Request, seller: Seat) -> Book {
+  var book = copy @market.book(request.shaft)
+  book.cover.add(request.at(Quote { seat: seller, premium: 0 }))
+  book
+}
+
+pub fn View.quote(self, request: Request) -> Quote? uses nothing {
+  cost = @cost_of_change(request.shaft, @book_with(request, @seat))
+
+  // A layer that no bill reaches today isn't free, since its buyer may take on more tomorrow.
+  jam_chance = chance_that(@forecast(request.shaft), outcome => outcome.is_jammed)
+  least = 0.5 * jam_chance * F64(request.layer.limit())
+  @price(max(cost, least), request.layer.limit())
+}
+
+// Returns the quote that leaves this buyer best off, which needn't be the cheapest if that seller
+// is short of cash. Returns none if it would rather keep the risk.
+pub fn View.choose(self, request: Request, quotes: [Quote]) -> Quote? uses nothing {
+  costs = quotes.map(quote => {
+    F64(quote.premium) + @cost_of_change(request.shaft, @book_with(request, quote.seat))
+  })
+
+  best = try costs.find_min_by(cost => cost)
+  if costs[best] < 0.0 { quotes[best] } else { none }
+}
+
+// Returns the layer that this insurer most wants to be rid of: the one that costs it most, beyond
+// what a seller would ask who had inspected nothing. It doesn't ask for the same layer twice.
+pub fn View.worst_risk(self) -> Request? uses nothing {
+  sellers = @market.standing()
+    .filter(seat => seat != @seat)
+    .map(seat => View { market: @market, seat, inspections: [] })
+  var worst: Request? = none, best_gain = 0.0
+  for request in @possible_requests() {
+    for seller in sellers {
+      guess = seller.quote(request) else continue
+      gain = -@cost_of_change(request.shaft, @book_with(request, seller.seat)) - F64(guess.premium)
+      if gain > best_gain {
+        worst = request
+        best_gain = gain
+      }
+    }
+  }
+
+  worst
+}
+
+fn View.possible_requests(self) -> List<Request> {
+  var requests = List<Request>()
+  for shaft in Shaft.all {
+    top = @market.book(shaft).value()
+    for from in 0..top by layer_step {
+      for to in from + layer_step..=top by layer_step {
+        requests.push(Request { buyer: @seat, shaft, layer: Layer { from, to } })
+      }
+    }
+  }
+
+  requests.filter(request => @market.refusal(request) is none and not @market.requests.has(request))
+}

@@ -1,0 +1,50 @@
+import ./fixtures { empty_market, first_jams, insure }
+import ./mill { Condition }
+
+const b1 = Frame { shaft: :b, place: 0 }
+const b2 = Frame { shaft: :b, place: 1 }
+const request = Request { buyer: 1, shaft: :b, layer: Layer { from: 0, to: 300 } }
+
+fn view_of(market: Market, seat: Seat, frame: Frame, condition: Condition) -> View {
+  View { market, seat, inspections: [Inspection { frame, condition }] }
+}
+
+test "a bid rises with the wear on the frame next door" {
+  var last = 0
+  for condition in Condition.all {
+    bid = try view_of(empty_market(), 1, b1, condition).bid(b2)
+    expect bid.premium > last
+    last = bid.premium
+  }
+}
+
+test "a seller asks more if the same jam would hit its own frames" {
+  var market = empty_market()
+  insure(edit market, :b, [1, 1])
+  unexposed = try view_of(market, 2, b1, :worn).quote(request)
+  insure(edit market, :b, [1, 1, 2])
+  exposed = try view_of(market, 2, b1, :worn).quote(request)
+  expect exposed.premium > unexposed.premium
+}
+
+test "an insurer unloads the shaft where it has seen a rickety frame" {
+  var market = empty_market()
+  for shaft in Shaft.all { insure(edit market, shaft, [1, 1]) }
+  shaft = each(Shaft.all)
+  expect view_of(market, 1, Frame { shaft, place: 1 }, :rickety).worst_risk()?.shaft == shaft
+}
+
+test "an insurer with nothing at risk wants no cover" {
+  expect view_of(empty_market(), 1, b1, :rickety).worst_risk() is none
+}
+
+test "a buyer turns down dear cover, and cheap cover from a seller with no cash" {
+  var market = empty_market()
+  insure(edit market, :a, [2, 2, 2])
+  _ = market.pay_for(:a, first_jams)
+  insure(edit market, :b, [1, 1])
+  buyer = view_of(market, 1, b1, :worn)
+  quotes = [Quote { seat: 2, premium: 5 }, Quote { seat: 3, premium: 60 }]
+  expect buyer.choose(request, quotes) == quotes[1]
+  expect buyer.choose(request, [Quote { seat: 3, premium: 250 }]) is none
+}
