@@ -4,7 +4,7 @@
 // a bill can come back to an insurer, push it further into its own layers, and go round again.
 import arrays
 import ./cover { Cover, Payout, as_buyer, as_seller, part_between }
-import ./insurers { Amounts, seat_count }
+import ./insurers { Amounts, Seat, seat_count }
 
 // Part of the bill passes from buyer to seller, under the contract at this position in the cover.
 pub data Hop { position: Int, amount: Int }
@@ -85,6 +85,20 @@ pub fn follow(claims: Amounts, cover: Cover) -> Journey {
 // Says whether a contract has yet to take some of its share of what its buyer has been billed.
 fn is_behind(payout: Payout, bills: [Int; seat_count]) -> Bool {
   payout.amount < payout.contract.layer.share_of(bills[payout.contract.buyer])
+}
+
+// Says of each hop whether it closes a circle, by billing an insurer that it came through.
+pub fn Journey.homecomings(self) -> List<Bool> {
+  var came_through = List.filled(seat_count, Set<Seat>())
+  var homecomings = List<Bool>()
+  for hop in @hops {
+    contract = @owed[hop.position].contract
+    senders = came_through[contract.buyer].union(Set.of([contract.buyer]))
+    homecomings.push(senders.has(contract.seller))
+    came_through[contract.seller].add_all(senders)
+  }
+
+  homecomings
 }
 
 // How much of the stretch from `low` to `high` lies in a buyer's layers.

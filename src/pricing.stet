@@ -15,9 +15,9 @@ data Temperament { caution: F64, markup: F64 }
 
 const temperaments: [Temperament; seat_count] = [
   Temperament { caution: 0.8, markup: 1.10 },  // The player's clerk
-  Temperament { caution: 1.2, markup: 1.03 },  // Nervous
+  Temperament { caution: 1.1, markup: 1.12 },  // Nervous
   Temperament { caution: 0.8, markup: 1.10 },  // Steady
-  Temperament { caution: 0.5, markup: 1.15 },  // Bold
+  Temperament { caution: 0.6, markup: 1.10 },  // Bold
 ]
 
 // An insurer feels this much richer than it is, so that one with no cash still has a price.
@@ -71,6 +71,8 @@ pub fn View.bid(self, frame: Frame) -> Quote? uses nothing {
 // The shaft's book as it would be if this seller took the layer.
 pub fn View.book_with(self, request: Request, seller: Seat) -> Book {
   var book = copy @market.book(request.shaft)
+
+  // allow(slow-guard): a shaft has room for only a few dozen contracts.
   book.cover.add(request.at(Quote { seat: seller, premium: 0 }))
   book
 }

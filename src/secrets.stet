@@ -34,6 +34,10 @@ fn inspect(conditions: Conditions, edit luck: Rng) -> List<Inspection> {
 
 pub fn Secrets.inspected_by(self, seat: Seat) -> List<Inspection> { @inspections[seat] }
 
+pub spec fn have_same_inspections(one: Secrets, other: Secrets, seat: Seat) -> Bool {
+  one.inspections[seat] == other.inspections[seat]
+}
+
 // Runs a shaft for one shift.
 pub fn Secrets.spin(edit self, shaft: Shaft) -> Outcome {
   var outcome = Outcome { snapped: [false; frames_per_shaft] }

@@ -1,0 +1,122 @@
+// A week at the mill. This is the only module that holds both the market and the secrets.
+import arrays
+import random { Rng }
+import ./book { Book, Quote }
+import ./cover { Contract }
+import ./insurers { Pounds, Seat, seat_count, you }
+import ./market { Market, Request, layer_step }
+import ./mill { Frame, Outcome, Shaft }
+import ./pricing { View }
+import ./secrets { Secrets }
+import ./settlement { Bill, Settlement }
+
+// The mill works one shift on each of these.
+pub const days = ["Monday", "Tuesday", "Wednesday", "Thursday", "Friday", "Saturday"]
+
+pub type Game { pub readonly market: Market, pub readonly day: Size = 0, secrets: Secrets }
+
+pub fn Game.new(seed: Int) -> Game {
+  var luck = random.new(seed)
+  market = Market(arrays.filled_by(_ => deal_book(edit luck)))
+  Game { market, secrets: Secrets(luck) }
+}
+
+fn deal_book(edit luck: Rng) -> Book {
+  Book(arrays.filled_by(_ => Pounds(layer_step * luck.between(2, 6))))
+}
+
+pub fn Game.is_over(self) -> Bool {
+  @day == days.size or @market.is_ruined[you] or @market.standing().size == 1
+}
+
+// One more shaft starts each day, until they're all turning.
+pub fn Game.running_shafts(self) -> List<Shaft> { Shaft.all.filter(shaft => Int(shaft) <= @day) }
+
+// A different insurer goes first each day, and wins any tie.
+pub fn Game.turn_order(self) -> List<Seat> {
+  @market.standing().sorted_by(seat => (seat - @day).floor_mod(seat_count))
+}
+
+pub fn Game.view(self, seat: Seat) -> View {
+  View { market: @market, seat, inspections: @secrets.inspected_by(seat) }
+}
+
+// Two games that differ only in what an insurer can't know get the same decisions from it.
+pub proof fn secrets_change_no_decision(
+  one: Game,
+  other: Game,
+  seat: Seat,
+  frame: Frame,
+  request: Request,
+  quotes: [Quote],
+) {
+  require one.market == other.market
+  require secrets.have_same_inspections(one.secrets, other.secrets, seat)
+
+  claim one.view(seat).bid(frame) == other.view(seat).bid(frame)
+  claim request.buyer == seat or one.view(seat).quote(request) == other.view(seat).quote(request)
+  claim one.view(seat).worst_risk() == other.view(seat).worst_risk()
+  claim one.view(seat).choose(request, quotes) == other.view(seat).choose(request, quotes)
+}
+
+pub fn Game.uninsured_frames(self, shaft: Shaft) -> List<Frame> {
+  var frames = List<Frame>()
+  for place, listing in @market.book(shaft).frames {
+    if listing.policy is none { frames.push(Frame { shaft, place }) }
+  }
+
+  frames
+}
+
+// Gathers sealed prices in turn order: yours as given, and each opponent's from its own view.
+fn Game.sealed_prices(self, yours: Pounds?, price: fn(View) -> Quote?) -> List<Quote> {
+  @turn_order().filter_map(seat => {
+    if seat == you { yours.map(premium => Quote { seat, premium }) } else { price(@view(seat)) }
+  })
+}
+
+pub data Tender { frame: Frame, bids: List<Quote>, winner: Quote? = none }
+
+// Takes your bid for each frame. No bid is opened until they've all been made.
+pub fn Game.hold_tenders(edit self, your_bids: [(Frame, Pounds?)]) -> List<Tender> {
+  var tenders = your_bids.map(((frame, yours)) => {
+    Tender { frame, bids: @sealed_prices(yours, view => view.bid(frame)) }
+  })
+
+  for edit tender in tenders { tender.winner = @market.award(tender.frame, tender.bids) }
+  tenders
+}
+
+pub fn Game.call_for_quotes(edit self, request: Request, yours: Pounds?) -> List<Quote> {
+  require request.buyer != you or yours is none
+
+  @market.announce(request)
+  @sealed_prices(yours, view => if view.seat == request.buyer { none } else { view.quote(request) })
+}
+
+pub fn Game.sign(edit self, request: Request, quote: Quote) {
+  // allow(slow-guard): a shaft has room for only a few dozen contracts.
+  @market.sign(request, quote)
+}
+
+pub data Run { shaft: Shaft, outcome: Outcome, bill: Bill, settled: Settlement }
+
+pub data Shift { lapsed: List<(Shaft, Contract)>, runs: List<Run>, ruined: List<Seat> }
+
+pub fn Game.work_shift(edit self) -> Shift {
+  require not @is_over()
+
+  standing = @market.standing()
+  lapsed = @market.pay_premiums()
+  var runs = List<Run>()
+  for shaft in @running_shafts() {
+    outcome = @secrets.spin(shaft)
+    bill = @market.book(shaft).bill(outcome)
+    runs.push(Run { shaft, outcome, bill, settled: @market.pay_for(shaft, outcome) })
+  }
+
+  ruined = standing.filter(seat => @market.is_ruined[seat])
+  for seat in ruined { @market.wind_up(seat) }
+  @day += 1
+  Shift { lapsed, runs, ruined }
+}

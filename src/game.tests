@@ -1,0 +1,64 @@
+// Makes the morning's deals, with your seat played like the others.
+fn trade(edit game: Game) {
+  for shaft in game.running_shafts() {
+    frames = game.uninsured_frames(shaft)
+    _ = game.hold_tenders(frames.map(frame => (frame, game.view(you).bid(frame)?.premium)))
+  }
+
+  for seat in game.turn_order() {
+    request = game.view(seat).worst_risk() else continue
+    yours = if seat == you { none } else { game.view(you).quote(request)?.premium }
+    quotes = game.call_for_quotes(request, yours)
+    if game.view(seat).choose(request, quotes) is some(quote) { game.sign(request, quote) }
+  }
+}
+
+test "over whole weeks the books balance, while bills go round and insurers fail" {
+  set_time_limit(300s)
+  var has_circle = false, has_ruin = false
+  for seed in 0..12 {
+    var game = Game(seed), borne = 0
+    while not game.is_over() {
+      trade(edit game)
+      shift = game.work_shift()
+      for run in shift.runs {
+        borne += run.settled.borne.sum()
+        if run.settled.journey.homecomings().has(true) { has_circle = true }
+      }
+
+      for seat in shift.ruined {
+        has_ruin = true
+        expect game.market.cash[seat] == 0
+      }
+    }
+
+    expect borne + game.market.unpaid == game.market.mill_losses
+  }
+
+  expect has_circle and has_ruin
+}
+
+test "opponents' prices don't depend on your sealed one, or on what they haven't inspected" {
+  frame = Frame { shaft: :a, place: 0 }
+  request = Request { buyer: 2, shaft: :a, layer: cover.Layer { from: 0, to: 100 } }
+  game = Game(1)
+  var seen = Set<List<Pounds>>(), alike_count = 0
+  for seed in 0..20_000 {
+    var alike = Game { ..game, secrets: Secrets(random.new(seed)) }
+    if alike.secrets.inspected_by(1) != game.secrets.inspected_by(1) { continue }
+    alike_count += 1
+    yours = Pounds(1 + seed % 100)
+    quotes = alike.call_for_quotes(request, yours)
+    prices = quotes + alike.hold_tenders([(frame, yours)])[0].bids
+    seen.add(prices.filter(price => price.seat == 1).map(price => price.premium))
+  }
+
+  expect alike_count > 5 and seen.size == 1
+}
+
+test "the shafts start one a day, and the first turn moves round the table" {
+  var game = Game(1)
+  expect (game.running_shafts(), game.turn_order()) == ([:a], [0, 1, 2, 3])
+  _ = game.work_shift()
+  expect (game.running_shafts(), game.turn_order()) == ([:a, :b], [1, 2, 3, 0])
+}
