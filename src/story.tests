@@ -1,0 +1,75 @@
+import arrays
+import ./cover { Cover }
+import ./fixtures { Deal, Small, cover_of, first_jams, tangle_of }
+import ./insurers { Amounts, Pounds, seat_count }
+import ./settlement { Bill, settle }
+
+fn jam(bill: Bill, cover: Cover, cash: Amounts) -> Run {
+  Run { shaft: :b, outcome: first_jams, bill, settled: settle(bill, cover, cash) }
+}
+
+test "a spiral is told with its laps folded" {
+  cover = cover_of([(0, 1, 100, 600), (1, 0, 100, 800)])
+  run = jam(Bill { claims: [250, 0, 0, 0] }, cover, [600, 600, 600, 600])
+  expect of_run(run).join("\n") == """
+    SNAP! Thread parts on B1. Shaft B JAMS, and every frame on it stops.
+    The mill loses £250. The bill travels:
+      Mill      ->  You       £250  insured frames
+      You       ->  Horrocks  £150  layer £100-£600
+      Horrocks  ->  You        £50  layer £100-£800 (back again!)
+      You       ->  Horrocks   £50  layer £100-£600 (back again!)
+      ...and round those 2 steps 5 more times
+      Horrocks  ->  You        £50  layer £100-£800 (back again!)
+      You       ->  Horrocks   £50  layer £100-£600, at its limit (back again!)
+      Horrocks  ->  You        £50  layer £100-£800 (back again!)
+    At rest: You £150 + Horrocks £100 = £250
+    You bought back your own disaster.
+    Horrocks bought back its own disaster.
+    """
+}
+
+test "a bill that nobody can pay goes back to the mill" {
+  bill = Bill { claims: [0, 0, 500, 0], uninsured: 100 }
+  run = jam(bill, cover_of([(2, 3, 100, 500)]), [600, 600, 200, 150])
+  expect of_run(run)[2..].join("\n") == """
+      Mill    ->  Murray  £500  insured frames
+      Mill    ->  Mill    £100  not insured
+      Murray  ->  Strutt  £400  layer £100-£500, at its limit
+      Strutt  ->  Murray  £250  sent back: no cash to pay it
+      Murray  ->  Mill    £150  sent back: no cash to pay it
+    At rest: Murray £200 + Strutt £150 + unpaid £250 = £600
+    """
+}
+
+test "a reader who adds up the printed journey finds where the bill came to rest" (
+  claims: [Small; seat_count],
+  cash: [Small; seat_count],
+  uninsured: Small,
+  deals: List<Deal>,
+) {
+  bill = Bill { claims: arrays.map(claims, amount => Pounds(amount)), uninsured }
+  run = jam(bill, tangle_of(deals), arrays.map(cash, amount => Pounds(amount)))
+  var moves = List<(Text, Text, Int)>()
+  for line in of_run(run) {
+    match line.words().list() {
+      [from, "->", to, amount, ..] => moves.push((from, to, try amount.trim_prefix("£").to_int()))
+      ["...and", _, _, length, _, repeats, ..] => {
+        lap = copy moves.last_items(try length.to_int())
+        for _ in 0..try repeats.to_int() { moves.extend(lap) }
+      }
+      else => {}
+    }
+  }
+
+  var holds = Map<Text, Int>()
+  holds["Mill"] = bill.loss()
+  for (from, to, amount) in moves {
+    holds.get_or_insert(from, 0) -= amount
+    holds.get_or_insert(to, 0) += amount
+  }
+
+  expect holds.get("Mill") == run.settled.unpaid
+  for seat in seats {
+    expect (holds.get(name(seat)) else 0) == run.settled.borne[seat]
+  }
+}
