@@ -30,6 +30,12 @@ pub fn Market.book(self, shaft: Shaft) -> read Book { @books[Int(shaft)] }
 // The insurers that aren't ruined.
 pub fn Market.standing(self) -> List<Seat> { seats.filter(seat => not @is_ruined[seat]) }
 
+// The richest of the insurers that aren't ruined.
+pub fn Market.leaders(self) -> List<Seat> {
+  standing = @standing()
+  standing.filter(seat => standing.all(other => @cash[other] <= @cash[seat]))
+}
+
 // Gives a frame to the lowest bid, or the first of several. The mill won't pay more for a shift's
 // cover than it would lose by a stop, so it may take none.
 pub fn Market.award(edit self, frame: Frame, bids: [Quote]) -> Quote? {
