@@ -1,8 +1,10 @@
 // Reads what the player types. An answer is a line's words, in lower case.
-import ./insurers { Pounds }
-import ./market { Market }
-import ./mill { Frame }
-import ./words { listed, money }
+import ./book { Quote }
+import ./cover { Layer }
+import ./insurers { Pounds, you }
+import ./market { Market, Request, layer_step }
+import ./mill { Frame, Shaft }
+import ./words { listed, money, name }
 
 // An answer that can't be used. The player is told why, and asked again.
 pub data Mistake { message: Text }
@@ -11,7 +13,12 @@ pub fn words_of(line: [u8]) -> List<Text> {
   line.utf8_lossy().lower_ascii().words().map(word => "{word}")
 }
 
-fn amount(word: Str) -> Pounds? { Pounds.of(try word.trim_prefix("£").parse_digits(10)) }
+// Reads plain digits, or an amount as the game prints it.
+fn amount(word: Str) -> Pounds? {
+  digits = word.trim_prefix("£")
+  pounds = try Pounds.of(try digits.replace(",", "").parse_digits(10))
+  if digits.has(',') and digits != pounds.with_commas() { none } else { pounds }
+}
 
 // A premium is never more than the risk could pay.
 fn premium(word: Str, limit: Pounds, risk: Str) -> Pounds {
@@ -35,4 +42,44 @@ pub fn bids(answer: [Text], market: Market, frames: [Frame]) -> List<(Frame, Pou
   }
 
   offers
+}
+
+// Reads your price for a layer that an opponent wants covered.
+pub fn price(answer: [Text], request: Request) -> Pounds {
+  premium(answer.join(" "), request.layer.limit(), "this layer")
+}
+
+// Reads a shaft and two amounts.
+pub fn request(answer: [Text], market: Market, running: [Shaft]) -> Request {
+  malformed = Mistake { message: "Name a shaft and two amounts, as in A 100 300." }
+  [letter, low, high] = answer else fail malformed
+  (some(from), some(to)) = (amount(low), amount(high)) else fail malformed
+  shaft = running.first_where(each => each.letter.equals_no_case_ascii(letter)) else {
+    letters = running.map(each => each.letter).join(", ")
+    fail Mistake { message: "Name a shaft that's turning: {letters}." }
+  }
+
+  if from >= to {
+    fail Mistake { message: "The second amount has to be above the first." }
+  }
+
+  wanted = Request { buyer: you, shaft, layer: Layer { from, to } }
+  refusal = market.refusal(wanted) else return wanted
+  message: Text = match refusal {
+    :off_step => "Layers begin and end at multiples of {money(layer_step)}."
+    :above_shaft_value =>
+      "No layer goes above the shaft's value, {money(market.book(shaft).value())}."
+    :already_covered => "You already have cover for some of that layer."
+  }
+
+  fail Mistake { message }
+}
+
+// Reads the name of one of the insurers who quoted, or the start of it.
+pub fn seller(answer: [Text], quotes: [Quote]) -> Quote {
+  for quote in quotes {
+    if answer is [word] and name(quote.seat).lower_ascii().starts_with(word) { return quote }
+  }
+
+  fail Mistake { message: "You have quotes from {listed(quotes.map(quote => name(quote.seat)))}." }
 }

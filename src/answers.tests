@@ -6,6 +6,33 @@ const a2 = Frame { shaft: :a, place: 1 }
 test "a bid is a dash, or from a pound up to the frame's value" {
   expect bids(words_of(" £100\t- "), empty_market(), [a1, a2]) == [(a1, 100), (a2, none)]
 
-  wrong = each("5", "5 5 5", "0 5", "101 5", "-5 5", "1.5 5", "five 5", "5 99999999999999999999")
+  wrong =
+    each("5", "5 5 5", "0 5", "101 5", "-5 5", "1.5 5", "1,5 5", "five 5", "5 99999999999999999999")
   expect bids(words_of(wrong), empty_market(), [a1, a2]) fails Mistake { .. }
+}
+
+test "a request names a turning shaft and a layer that the market allows" {
+  expect request(words_of("b £100 1000"), empty_market(), [:a, :b])
+    == Request { buyer: you, shaft: :b, layer: Layer { from: 100, to: 1000 } }
+
+  (wrong, message) = each(
+    ("A 100", "Name a shaft and two amounts, as in A 100 300."),
+    ("A -50 100", "Name a shaft and two amounts, as in A 100 300."),
+    ("C 0 100", "Name a shaft that's turning: A, B."),
+    ("A 100 100", "The second amount has to be above the first."),
+    ("A 0 75", "Layers begin and end at multiples of £50."),
+    ("A 0 £1,050", "No layer goes above the shaft's value, £1,000."),
+  )
+  _ = request(words_of(wrong), empty_market(), [:a, :b]) catch mistake {
+    expect mistake.message == message
+    return
+  }
+
+  panic("a wrong request was accepted")
+}
+
+test "only an insurer who quoted can be chosen" {
+  quotes = [Quote { seat: 1, premium: 9 }, Quote { seat: 3, premium: 8 }]
+  expect seller(words_of(each("s", "Strutt")), quotes) == quotes[1]
+  expect seller(words_of("murray"), quotes) fails Mistake { .. }
 }

@@ -1,4 +1,5 @@
 // These tests play the real program on a simulated machine.
+import random
 import server/scenarios { run_command }
 
 fn transcript(arguments: Str, input: Str) -> Text {
@@ -26,4 +27,42 @@ test "a mistake is explained, and the question is asked again" with scenarios {
 test "quit or the end of the input ends the game" with scenarios {
   expect transcript("--seed 1", each("QUIT\npass\n", ""))
     .ends_with("pass?\n\nYou close your ledger and go home.\n")
+}
+
+test "you can buy a layer and sell one, and each premium changes hands" with scenarios {
+  printed =
+    transcript("--seed 3", "77 77 43 42\nA 500 800\nhorrocks\npass\n1\n" + "pass\n".repeat(3))
+  expect printed.contains("You sign with Horrocks at £65 a shift.")
+  expect printed.contains("Horrocks signs with you at £1 a shift.")
+
+  // 600 + 77 + 77 + 43 + 42 - 65 + 1
+  expect printed.contains("hums all shift.\n\n=== Tuesday: shift 2 of 6 ===\nCash: You £775,")
+}
+
+const babble = [
+  "clerk",
+  "pass",
+  "",
+  "1",
+  "50",
+  "1 1 1 1",
+  "100 - 100 -",
+  "- -",
+  "a 0 400",
+  "b 0 50",
+  "c 100 400",
+  "a 50 100",
+  "h",
+  "m",
+  "s",
+  "£",
+  "a 0 9223372036854775800",
+]
+
+test "a game reaches its reckoning whatever is typed" with scenarios {
+  set_time_limit(300s)
+  seed = each(0..6)
+  var luck = random.new(seed)
+  lines = List.filled_by(2000, _ => babble[luck.below(babble.size)])
+  expect transcript("--seed {seed}", lines.join("\n")).contains("=== The reckoning ===")
 }

@@ -1,12 +1,17 @@
 // The conversation with the player, a whole line at a time.
 import io
 import ./answers { Mistake }
+import ./book { Quote }
 import ./game { Game, days }
-import ./insurers { Pounds, you }
+import ./insurers { Pounds, Seat, you }
+import ./market { Request }
 import ./mill { Frame, Shaft }
 import ./screens
 import ./story
-import ./words { listed }
+import ./words { listed, name }
+
+// Quotes hint at what the opponents know, so you can't fish for them all day.
+const calls_per_day = 3
 
 type Session { game: Game, input: io.Reader }
 
@@ -56,6 +61,10 @@ fn Session.play_day(edit self) {
     screens.cash(@game.market),
   ])
   for shaft in @game.running_shafts() { @bid_for_frames(shaft) }
+  for seat in @game.turn_order() {
+    if seat == you { @seek_cover() } else { @offer_cover(seat) }
+  }
+
   say(story.of_shift(@game.work_shift()))
 }
 
@@ -85,3 +94,70 @@ fn Session.bid_for_frames(edit self, shaft: Shaft) {
 }
 
 fn no_bid(frame: Frame) -> (Frame, Pounds?) { (frame, none) }
+
+// An opponent calls for quotes on its worst risk, and you may give one.
+fn Session.offer_cover(edit self, buyer: Seat) {
+  request = @game.view(buyer).worst_risk() else return
+  view = @game.view(you)
+  advice = view.quote(request)?.premium
+  hint = advice.map(premium => "asks {premium}") else "passes"
+  say(screens.rival_request(view, request))
+  yours: Pounds? = @ask("Your premium a shift, clerk ({hint}) or pass?", answer => match answer {
+    ["clerk"] => advice
+    ["pass"] => none
+    else => some(answers.price(answer, request))
+  })
+
+  quotes = @game.call_for_quotes(request, yours)
+  Console.print(screens.opened_quotes(quotes))
+  @conclude(request, @game.view(buyer).choose(request, quotes))
+}
+
+fn Session.seek_cover(edit self) {
+  running = @game.running_shafts()
+  for used in 0..calls_per_day {
+    view = @game.view(you)
+    advice = view.worst_risk()
+    hint = advice.map(wanted => "asks {wanted.shaft.letter} {wanted.layer.from} {wanted.layer.to}")
+      else "passes"
+    left = (calls_per_day - used).with_noun("call")
+    say(
+      ["Your turn to buy cover, with {left} for quotes left today."] + screens.risks(view, running)
+    )
+    wanted: Request? = @ask(
+      "A layer (such as A 100 300), clerk ({hint}) or pass?",
+      answer => match answer {
+        ["clerk"] => advice
+        ["pass"] => none
+        else => some(answers.request(answer, view.market, running))
+      },
+    )
+
+    @choose_seller(wanted else return)
+  }
+}
+
+fn Session.choose_seller(edit self, request: Request) {
+  quotes = @game.call_for_quotes(request, none)
+  if quotes.is_empty() {
+    Console.print(screens.opened_quotes(quotes))
+    return
+  }
+
+  view = @game.view(you)
+  advice = view.choose(request, quotes)
+  hint = advice.map(quote => "takes {name(quote.seat)}") else "passes"
+  say(screens.your_quotes(view, request, quotes))
+  chosen: Quote? = @ask("A seller's name, clerk ({hint}) or pass?", answer => match answer {
+    ["clerk"] => advice
+    ["pass"] => none
+    else => some(answers.seller(answer, quotes))
+  })
+
+  @conclude(request, chosen)
+}
+
+fn Session.conclude(edit self, request: Request, chosen: Quote?) {
+  if chosen is some(quote) { @game.sign(request, quote) }
+  Console.print(screens.deal(request, chosen))
+}

@@ -1,12 +1,12 @@
 // The tables that the player reads. They're made from a View, so they can't give away a secret.
-import ./book { Quote }
+import ./book { Book, Quote }
 import ./game { Tender }
 import ./insurers { seats, you }
-import ./market { Market }
+import ./market { Market, Request }
 import ./mill { Frame, Shaft }
 import ./odds { chance_that }
 import ./pricing { View }
-import ./words { columns, does, listed, money, name }
+import ./words { columns, does, listed, money, name, span }
 
 fn percent(chance: F64) -> Text { "{(chance * 100.0).to_fixed(0)}%" }
 
@@ -56,6 +56,89 @@ pub fn opened_bids(tenders: [Tender]) -> List<Text> {
   }
 
   ["The bids are opened."] + columns(rows, [])
+}
+
+// What you stand to earn and lose on each shaft in the next shift.
+pub fn risks(view: View, shafts: [Shaft]) -> List<Text> {
+  var rows: List<List<Text>> = [
+    ["Shaft", "Net premiums", "Average loss", "Worst loss", "Your cover"],
+  ]
+  for shaft in shafts {
+    book = view.market.book(shaft)
+    exposure = view.exposure(book, view.forecast(shaft))
+    bought = book.cover.contracts.filter(contract => contract.buyer == you)
+    rows.push([
+      shaft.letter,
+      money(net_premiums(book)),
+      about(exposure.mean),
+      money(exposure.worst),
+      bought
+        .sorted_by(contract => contract.layer.from)
+        .map(contract => span(contract.layer))
+        .join(", "),
+    ])
+  }
+
+  columns(rows, [:left, :right, :right, :right])
+}
+
+fn net_premiums(book: Book) -> Int {
+  var total = 0
+  for listing in book.frames {
+    if listing.policy is some(policy) and policy.seat == you { total += policy.premium }
+  }
+
+  for contract in book.cover.contracts {
+    if contract.seller == you { total += contract.premium }
+    if contract.buyer == you { total -= contract.premium }
+  }
+
+  total
+}
+
+pub fn rival_request(view: View, request: Request) -> List<Text> {
+  scenarios = view.forecast(request.shaft)
+  before = view.exposure(view.market.book(request.shaft), scenarios)
+  after = view.exposure(view.book_with(request, you), scenarios)
+  [
+    "{name(request.buyer)} wants cover for {span(request.layer)} of its bills from shaft {request.shaft.letter}.",
+    "If you sell it, your average loss there goes from {about(before.mean)} to {about(after.mean)} a shift,",
+    "and your worst from {money(before.worst)} to {money(after.worst)}.",
+  ]
+}
+
+pub fn opened_quotes(quotes: [Quote]) -> Text {
+  if quotes.is_empty() { return "Nobody will touch it." }
+  "Quotes: {quotes.map(quote => priced(quote)).join(", ")}"
+}
+
+pub fn your_quotes(view: View, request: Request, quotes: [Quote]) -> List<Text> {
+  scenarios = view.forecast(request.shaft)
+  kept = view.exposure(view.market.book(request.shaft), scenarios)
+  var rows: List<List<Text>> = [
+    ["Seller", "Its cash", "Premium", "Your average loss", "Your worst"],
+  ]
+  for quote in quotes {
+    exposure = view.exposure(view.book_with(request, quote.seat), scenarios)
+    purse = money(view.market.cash[quote.seat])
+    rows.push([
+      name(quote.seat),
+      purse,
+      money(quote.premium),
+      about(exposure.mean),
+      money(exposure.worst),
+    ])
+  }
+
+  rows.push(["(nobody)", "", "", about(kept.mean), money(kept.worst)])
+  ["Quotes for {span(request.layer)} of your bills from shaft {request.shaft.letter}:"]
+    + columns(rows, [:left, :right, :right, :right, :right])
+}
+
+pub fn deal(request: Request, chosen: Quote?) -> Text {
+  quote = chosen else return "{does(request.buyer, "keep")} the risk."
+  seller: Text = if quote.seat == you { "you" } else { name(quote.seat) }
+  "{does(request.buyer, "sign")} with {seller} at {money(quote.premium)} a shift."
 }
 
 pub fn cash(market: Market) -> Text {

@@ -12,7 +12,10 @@ pub fn does(seat: Seat, verb: Str) -> Text {
   if seat == you { "You {verb}" } else { "{name(seat)} {verb}s" }
 }
 
-pub fn money(amount: Int) -> Text { "£{amount.with_commas()}" }
+pub fn money(amount: Int) -> Text {
+  sign = if amount < 0 { "-" } else { "" }
+  "{sign}£{amount.abs().with_commas()}"
+}
 
 pub fn span(layer: Layer) -> Text { "{money(layer.from)}-{money(layer.to)}" }
 
@@ -27,5 +30,6 @@ pub fn columns(rows: [List<Text>], alignments: [Align]) -> List<Text> {
   unicode.format_table(rows, alignments).lines().map(line => "  {line.trim_end()}")
 }
 
+expect money(-1200) == "-£1,200"
 expect listed(["A1"]) == "A1"
 expect listed(["A1", "A2", "A4"]) == "A1, A2 and A4"
