@@ -39,6 +39,14 @@ test "you can buy a layer and sell one, and each premium changes hands" with sce
   expect printed.contains("hums all shift.\n\n=== Tuesday: shift 2 of 6 ===\nCash: You £775,")
 }
 
+test "looking things up shows only your own inspections, and doesn't use up a turn" with scenarios {
+  printed = transcript("--seed 3", "help\ncontracts\nclerk\nA 500 800\nh\ncontracts\nmill\n")
+  expect printed.contains("THE WEEK") and printed.contains("No cover is in force.")
+  looked_up = try printed.cut_text("Cover in force:").1
+  expect looked_up.contains("  A      You    £500-£800  Horrocks      £65\n")
+  expect looked_up.count("  ?  ") == 9
+}
+
 const babble = [
   "clerk",
   "pass",

@@ -13,6 +13,8 @@ import ./words { listed, name }
 // Quotes hint at what the opponents know, so you can't fish for them all day.
 const calls_per_day = 3
 
+const help: Str = embed "help.txt"
+
 type Session { game: Game, input: io.Reader }
 
 // The player has typed quit, or the input has ended.
@@ -22,6 +24,7 @@ pub fn week(seed: Int) {
   var session = Session { game: Game(seed), input: io.stdin() }
   Console.print("INSURING THE SPINNING MILL (seed {seed})")
   Console.print("Insure the frames, pass the risk around, and be the richest on Saturday night.")
+  Console.print("At any question, you can type help, mill, contracts or quit.")
   while not session.game.is_over() {
     session.play_day() catch Quit(_) {
       say(["You close your ledger and go home."])
@@ -45,6 +48,9 @@ fn Session.ask<T: Owned>(edit self, question: Str, understand: fn([Text]) -> T f
     answer = answers.words_of(@input.read_line() else fail Quit {})
     match answer {
       ["quit"] => fail Quit {}
+      ["help"] => say([help.trim_end()])
+      ["mill"] => for shaft in Shaft.all { say(screens.frames(@game.view(you), shaft)) }
+      ["contracts"] => say(screens.contracts(@game.market) + [screens.cash(@game.market)])
       else => {
         return understand(if answer.is_empty() { ["pass"] } else { answer }) catch mistake {
           Console.print(mistake.message)

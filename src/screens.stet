@@ -1,5 +1,6 @@
 // The tables that the player reads. They're made from a View, so they can't give away a secret.
 import ./book { Book, Quote }
+import ./cover { Contract }
 import ./game { Tender }
 import ./insurers { seats, you }
 import ./market { Market, Request }
@@ -139,6 +140,19 @@ pub fn deal(request: Request, chosen: Quote?) -> Text {
   quote = chosen else return "{does(request.buyer, "keep")} the risk."
   seller: Text = if quote.seat == you { "you" } else { name(quote.seat) }
   "{does(request.buyer, "sign")} with {seller} at {money(quote.premium)} a shift."
+}
+
+pub fn contracts(market: Market) -> List<Text> {
+  var rows: List<List<Text>> = [["Shaft", "Buyer", "Layer", "Seller", "Premium"]]
+  for shaft in Shaft.all {
+    for contract in market.book(shaft).cover.contracts {
+      Contract { buyer, seller, layer, premium } = contract
+      rows.push([shaft.letter, name(buyer), span(layer), name(seller), money(premium)])
+    }
+  }
+
+  if rows.size == 1 { return ["No cover is in force."] }
+  ["Cover in force:"] + columns(rows, [:left, :left, :left, :left, :right])
 }
 
 pub fn cash(market: Market) -> Text {

@@ -1,0 +1,37 @@
+THE WEEK
+  There are six shifts. Whoever has most cash after the last one wins.
+  Shaft A starts on Monday, B on Tuesday and C on Wednesday.
+
+THE FRAMES
+  In each shift, a sound frame snaps a thread 4% of the time, a worn one 15% and
+  a rickety one 40%. Half of all frames are sound, and a fifth are rickety.
+  Each insurer has privately seen one frame on each shaft.
+  A snap stops its frame for that shift. It may also jam the shaft and stop all
+  four: 30% of snaps do on A, 50% on B and 70% on C.
+
+BIDS
+  The lowest bidder insures a frame for the rest of the week. It earns its bid
+  every shift, and is billed the frame's value every time that the frame stops.
+
+COVER
+  Before a shift, insurers ask one another for quotes on layers of cover.
+  Buy "A 100 300", and whenever shaft A breaks down, the seller pays the part of
+  your bills between £100 and £300. You pay the premium every shift from then on.
+  Your bills include those under cover that you've sold, so a bill can come back
+  to you. However often it does, that layer pays at most £200 a breakdown.
+
+RUIN
+  An insurer that can't pay a bill is ruined and out of the game. What it can't
+  pay goes back to whoever sent it, so look at a seller's cash before you buy.
+
+YOUR CLERK
+  The clerk works out averages from your inspections and the snaps so far, but
+  never wonders why a rival bids so high, or is so keen to buy. You should.
+
+AT ANY QUESTION
+  mill       the frames, the odds and who insures what
+  contracts  who covers whom
+  clerk      do as the clerk advises
+  pass       do nothing (so does an empty line)
+  help       these rules
+  quit       leave the game
