@@ -23,7 +23,9 @@ test "over whole weeks the books balance, while bills go round and insurers fail
       shift = game.work_shift()
       for run in shift.runs {
         borne += run.settled.borne.sum()
-        if run.settled.journey.homecomings().has(true) { has_circle = true }
+        if insurers.seats.any(seat => run.settled.journey.homecoming(seat) is not none) {
+          has_circle = true
+        }
       }
 
       for seat in shift.ruined {

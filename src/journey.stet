@@ -87,18 +87,18 @@ fn is_behind(payout: Payout, bills: [Int; seat_count]) -> Bool {
   payout.amount < payout.contract.layer.share_of(bills[payout.contract.buyer])
 }
 
-// Says of each hop whether it closes a circle, by billing an insurer that it came through.
-pub fn Journey.homecomings(self) -> List<Bool> {
-  var came_through = List.filled(seat_count, Set<Seat>())
-  var homecomings = List<Bool>()
-  for hop in @hops {
+// Finds the first hop that bills this insurer from someone whom its own bills have reached.
+pub fn Journey.homecoming(self, seat: Seat) -> Int? {
+  var is_reached = [false; seat_count]
+  is_reached[seat] = true
+  for at, hop in @hops {
     contract = @owed[hop.position].contract
-    senders = came_through[contract.buyer].union(Set.of([contract.buyer]))
-    homecomings.push(senders.has(contract.seller))
-    came_through[contract.seller].add_all(senders)
+    if not is_reached[contract.buyer] { continue }
+    if contract.seller == seat { return at }
+    is_reached[contract.seller] = true
   }
 
-  homecomings
+  none
 }
 
 // How much of the stretch from `low` to `high` lies in a buyer's layers.

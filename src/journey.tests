@@ -9,12 +9,13 @@ test "a bill passes down a chain of layers" {
   journey = follow([500, 0, 0, 0], cover_of([(1, 2, 200, 900), (0, 1, 100, 400)]))
   expect route(journey) == [(1, 300), (0, 100)]
   expect journey.held == [200, 200, 100, 0]
-  expect journey.homecomings() == [false, false]
+  expect journey.homecoming(each(0, 1, 2)) is none
 }
 
 test "a bill comes home by way of a third insurer" {
   cover = cover_of([(0, 1, 0, 300), (1, 2, 0, 200), (2, 0, 0, 100)])
-  expect follow([300, 0, 0, 0], cover).homecomings() == [false, false, true]
+  expect follow([300, 0, 0, 0], cover).homecoming(0) == 2
+  expect follow([300, 0, 0, 0], cover).homecoming(1) is none
 }
 
 test "a bill goes round a circle until a layer is used up" {

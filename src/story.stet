@@ -66,13 +66,13 @@ fn claims(run: Run) -> List<Leg> {
 
 fn hops(journey: Journey) -> List<Leg> {
   var legs = List<Leg>(), carried = List.filled(journey.owed.size, 0)
-  homecomings = journey.homecomings()
+  homecomings = seats.map(seat => journey.homecoming(seat))
   for at, hop in journey.hops {
     contract = journey.owed[hop.position].contract
     carried[hop.position] += hop.amount
     var reason = "layer {span(contract.layer)}"
     if carried[hop.position] == contract.layer.limit() { reason += ", at its limit" }
-    if homecomings[at] { reason += " (back again!)" }
+    if homecomings[contract.seller] == at { reason += " (full circle!)" }
     legs.push(Leg {
       from: name(contract.buyer),
       to: name(contract.seller),
@@ -144,13 +144,9 @@ fn resting_place(run: Run) -> Text {
 }
 
 fn buybacks(journey: Journey) -> List<Text> {
-  var lines = List<Text>()
-  for at, is_home in journey.homecomings() {
-    if not is_home { continue }
-    seat = journey.owed[journey.hops[at].position].contract.seller
-    whose = if seat == you { "your" } else { "its" }
-    lines.push_unique("{name(seat)} bought back {whose} own disaster.")
-  }
+  caught = seats.filter(seat => journey.homecoming(seat) is not none)
+  if caught.is_empty() { return [] }
 
-  lines
+  whose = if caught.has(you) { "your" } else if caught.size > 1 { "their" } else { "its" }
+  ["{listed(caught.map(seat => name(seat)))} bought back {whose} own disaster."]
 }

@@ -16,15 +16,16 @@ test "a spiral is told with its laps folded" {
     The mill loses £250. The bill travels:
       Mill      ->  You       £250  insured frames
       You       ->  Horrocks  £150  layer £100-£600
-      Horrocks  ->  You        £50  layer £100-£800 (back again!)
-      You       ->  Horrocks   £50  layer £100-£600 (back again!)
-      ...and round those 2 steps 5 more times
-      Horrocks  ->  You        £50  layer £100-£800 (back again!)
-      You       ->  Horrocks   £50  layer £100-£600, at its limit (back again!)
-      Horrocks  ->  You        £50  layer £100-£800 (back again!)
+      Horrocks  ->  You        £50  layer £100-£800 (full circle!)
+      You       ->  Horrocks   £50  layer £100-£600 (full circle!)
+      Horrocks  ->  You        £50  layer £100-£800
+      You       ->  Horrocks   £50  layer £100-£600
+      ...and round those 2 steps 4 more times
+      Horrocks  ->  You        £50  layer £100-£800
+      You       ->  Horrocks   £50  layer £100-£600, at its limit
+      Horrocks  ->  You        £50  layer £100-£800
     At rest: You £150 + Horrocks £100 = £250
-    You bought back your own disaster.
-    Horrocks bought back its own disaster.
+    You and Horrocks bought back your own disaster.
     """
 }
 
