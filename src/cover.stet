@@ -44,6 +44,21 @@ pub fn Cover.has_room(self, buyer: Seat, layer: Layer) -> Bool {
   @contracts.all(held => held.buyer != buyer or not held.layer.overlaps(layer))
 }
 
+// Returns a buyer's layers from the lowest up, joining those that touch.
+pub fn Cover.stretches(self, buyer: Seat) -> List<Layer> {
+  var joined = List<Layer>()
+  bought = @contracts.filter(contract => contract.buyer == buyer).map(contract => contract.layer)
+  for layer in bought.sorted_by(each => each.from) {
+    if joined.last() is some(below) and below.to == layer.from {
+      joined[joined.size - 1] = Layer { from: below.from, to: layer.to }
+    } else {
+      joined.push(layer)
+    }
+  }
+
+  joined
+}
+
 pub fn Cover.add(edit self, contract: Contract) {
   require @has_room(contract.buyer, contract.layer)
   claim @contracts == old @contracts + [contract]

@@ -120,47 +120,47 @@ fn Session.offer_cover(edit self, buyer: Seat) {
 }
 
 fn Session.seek_cover(edit self) {
-  running = @game.running_shafts()
+  // Once a call has come to nothing, the clerk would only suggest much the same layer again.
+  var is_clerk_hopeful = true
   for used in 0..calls_per_day {
     view = @game.view(you)
-    advice = view.worst_risk()
-    hint = advice.map(wanted => "asks {wanted.shaft.letter} {wanted.layer.from} {wanted.layer.to}")
-      else "passes"
     left = (calls_per_day - used).with_noun("call")
-    say(
-      ["Your turn to buy cover, with {left} for quotes left today."] + screens.risks(view, running)
-    )
-    wanted: Request? = @ask(
-      "A layer (such as A 100 300), clerk ({hint}) or pass?",
-      answer => match answer {
-        ["clerk"] => advice
-        ["pass"] => none
-        else => some(answers.request(answer, view.market, running))
-      },
-    )
-
-    @choose_seller(wanted else return)
+    heading = "Your turn to buy cover, with {left} for quotes left today."
+    say([heading] + screens.risks(view, @game.running_shafts()))
+    request = @choose_layer(if is_clerk_hopeful { view.worst_risk() } else { none }) else return
+    chosen = @choose_seller(request, @game.call_for_quotes(request, none))
+    @conclude(request, chosen)
+    is_clerk_hopeful = chosen is not none
   }
 }
 
-fn Session.choose_seller(edit self, request: Request) {
-  quotes = @game.call_for_quotes(request, none)
+fn Session.choose_layer(edit self, advice: Request?) -> Request? {
+  market = copy @game.market
+  running = @game.running_shafts()
+  hint = advice.map(wanted => "asks {wanted.shaft.letter} {wanted.layer.from} {wanted.layer.to}")
+    else "passes"
+  @ask("A layer (such as A 100 300), clerk ({hint}) or pass?", answer => match answer {
+    ["clerk"] => advice
+    ["pass"] => none
+    else => some(answers.request(answer, market, running))
+  })
+}
+
+fn Session.choose_seller(edit self, request: Request, quotes: [Quote]) -> Quote? {
   if quotes.is_empty() {
     Console.print(screens.opened_quotes(quotes))
-    return
+    return none
   }
 
   view = @game.view(you)
   advice = view.choose(request, quotes)
   hint = advice.map(quote => "takes {name(quote.seat)}") else "passes"
   say(screens.your_quotes(view, request, quotes))
-  chosen: Quote? = @ask("A seller's name, clerk ({hint}) or pass?", answer => match answer {
+  @ask("A seller's name, clerk ({hint}) or pass?", answer => match answer {
     ["clerk"] => advice
     ["pass"] => none
     else => some(answers.seller(answer, quotes))
   })
-
-  @conclude(request, chosen)
 }
 
 fn Session.conclude(edit self, request: Request, chosen: Quote?) {

@@ -67,16 +67,12 @@ pub fn risks(view: View, shafts: [Shaft]) -> List<Text> {
   for shaft in shafts {
     book = view.market.book(shaft)
     exposure = view.exposure(book, view.forecast(shaft))
-    bought = book.cover.contracts.filter(contract => contract.buyer == you)
     rows.push([
       shaft.letter,
       money(net_premiums(book)),
       about(exposure.mean),
       money(exposure.worst),
-      bought
-        .sorted_by(contract => contract.layer.from)
-        .map(contract => span(contract.layer))
-        .join(", "),
+      book.cover.stretches(you).map(span).join(", "),
     ])
   }
 
