@@ -1,5 +1,4 @@
 // The public record of one shaft: its frames, who insures them, and the cover that's been traded.
-import arrays
 import ./cover { Cover }
 import ./insurers { Pounds, Seat, seat_count }
 import ./mill { Outcome, frames_per_shaft }
@@ -17,7 +16,9 @@ pub data Listing {
 pub data Book { frames: [Listing; frames_per_shaft], cover: Cover, shifts_run: Size = 0 }
 
 pub fn Book.new(values: [Pounds; frames_per_shaft]) -> Book {
-  Book { frames: arrays.map(values, value => Listing { value }), cover: Cover() }
+  var frames = [Listing { value: 0 }; frames_per_shaft]
+  for place, value in values { frames[place].value = value }
+  Book { frames, cover: Cover() }
 }
 
 pub fn Book.value(self) -> Pounds { @frames.sum(listing => listing.value) }

@@ -1,8 +1,7 @@
 // Contracts, markets and outcomes for the tests.
-import arrays
 import ./book { Book, Quote }
 import ./cover { Contract, Cover, Layer }
-import ./insurers { Pounds, Seat, seat_count }
+import ./insurers { Amounts, Pounds, Seat, seat_count }
 import ./market { Market }
 import ./mill { Frame, Outcome, Shaft }
 
@@ -18,6 +17,8 @@ pub fn cover_of(deals: [(Seat, Seat, Pounds, Pounds)]) -> Cover {
 
 // Amounts are small, so that generated layers often meet and form circles.
 pub type Small = Int where 0 <= it <= 12
+
+pub fn amounts(small: [Small; seat_count]) -> Amounts { [small[0], small[1], small[2], small[3]] }
 
 pub data Deal { buyer: Seat, seller: Seat, from: Small, extra_width: Small }
 
@@ -35,7 +36,10 @@ pub fn tangle_of(deals: [Deal]) -> Cover {
 }
 
 // Every shaft has frames worth 100, 200, 300 and 400, and nothing is insured.
-pub fn empty_market() -> Market { Market(arrays.filled_by(_ => Book([100, 200, 300, 400]))) }
+pub fn empty_market() -> Market {
+  book = Book([100, 200, 300, 400])
+  Market([book, book, book])
+}
 
 // Gives the frames of a shaft to these insurers, at 10 a shift each.
 pub fn insure(edit market: Market, shaft: Shaft, insurers: [Seat]) {

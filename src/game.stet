@@ -1,11 +1,10 @@
 // A week at the mill. This is the only module that holds both the market and the secrets.
-import arrays
 import random { Rng }
 import ./book { Book, Quote }
 import ./cover { Contract }
 import ./insurers { Pounds, Seat, seat_count, you }
 import ./market { Market, Request, layer_step }
-import ./mill { Frame, Outcome, Shaft }
+import ./mill { Frame, Outcome, Shaft, frames_per_shaft }
 import ./pricing { View }
 import ./secrets { Secrets }
 import ./settlement { Bill, Settlement }
@@ -17,12 +16,14 @@ pub type Game { pub readonly market: Market, pub readonly day: Size = 0, secrets
 
 pub fn Game.new(seed: Int) -> Game {
   var luck = random.new(seed)
-  market = Market(arrays.filled_by(_ => deal_book(edit luck)))
+  market = Market([deal_book(edit luck), deal_book(edit luck), deal_book(edit luck)])
   Game { market, secrets: Secrets(luck) }
 }
 
 fn deal_book(edit luck: Rng) -> Book {
-  Book(arrays.filled_by(_ => Pounds(layer_step * luck.between(2, 6))))
+  var values: [Pounds; frames_per_shaft] = [0; frames_per_shaft]
+  for edit value in values { value = layer_step * luck.between(2, 6) }
+  Book(values)
 }
 
 pub fn Game.is_over(self) -> Bool {

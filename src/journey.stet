@@ -2,7 +2,6 @@
 //
 // A layer measures all that its buyer has been billed, by the mill and by other insurers alike. So
 // a bill can come back to an insurer, push it further into its own layers, and go round again.
-import arrays
 import ./cover { Cover, Payout, as_buyer, as_seller, part_between }
 import ./insurers { Amounts, Seat, seat_count }
 
@@ -50,7 +49,7 @@ pub fn follow(claims: Amounts, cover: Cover) -> Journey {
   claim every seat in 0..seat_count { result.held[seat] >= 0 }
 
   var owed = cover.contracts.map(contract => Payout { contract, amount: 0 })
-  var bills: [Int; seat_count] = arrays.map(claims, claimed => Int(claimed))
+  var bills: [Int; seat_count] = [claims[0], claims[1], claims[2], claims[3]]
   var held = bills
   var hops = List<Hop>()
   while owed.find_where(payout => is_behind(payout, bills)) is some(position) {

@@ -1,5 +1,4 @@
-import arrays
-import ./fixtures { Deal, Small, cover_of, tangle_of }
+import ./fixtures { Deal, Small, amounts, cover_of, tangle_of }
 
 fn route(journey: Journey) -> List<(Int, Int)> {
   journey.hops.map(hop => (hop.position, hop.amount))
@@ -53,7 +52,7 @@ test "the bill rests where it would if it traveled a pound at a time" (
     }
   }
 
-  journey = follow(arrays.map(claims, claimed => insurers.Pounds(claimed)), cover)
+  journey = follow(amounts(claims), cover)
   expect journey.held == held
   expect journey.owed.map(payout => payout.amount) == owed
 }

@@ -1,5 +1,4 @@
 // All that's hidden: each frame's condition, who has inspected which, and the luck still to come.
-import arrays
 import random { Rng }
 import ./insurers { Seat, seat_count }
 import ./mill { Condition, Frame, Inspection, Outcome, Shaft, frames_per_shaft, shaft_count }
@@ -14,8 +13,8 @@ pub fn Secrets.new(take luck: Rng) -> Secrets {
     for edit condition in row { condition = deal_condition(edit luck) }
   }
 
-  inspections: [List<Inspection>; seat_count] =
-    arrays.filled_by(_ => inspect(conditions, edit luck))
+  var inspections: [List<Inspection>; seat_count] = [[], [], [], []]
+  for edit seen in inspections { seen = inspect(conditions, edit luck) }
   Secrets { conditions, inspections, luck }
 }
 

@@ -1,5 +1,4 @@
-import arrays
-import ./fixtures { Deal, Small, cover_of, tangle_of }
+import ./fixtures { Deal, Small, amounts, cover_of, tangle_of }
 
 fn payments(settled: Settlement) -> List<Int> { settled.paid.map(payout => payout.amount) }
 
@@ -42,8 +41,8 @@ test "payments match a model in which everyone pays in order from what they coll
   deals: List<Deal>,
 ) {
   cover = tangle_of(deals)
-  bill = Bill { claims: arrays.map(claims, amount => Pounds(amount)) }
-  settled = settle(bill, cover, arrays.map(cash, amount => Pounds(amount)))
+  bill = Bill { claims: amounts(claims) }
+  settled = settle(bill, cover, amounts(cash))
 
   // Hope that every contract pays in full, and lower the hopes until they come true.
   owed = settled.journey.owed.map(payout => payout.amount)

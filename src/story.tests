@@ -1,7 +1,6 @@
-import arrays
 import ./cover { Cover }
-import ./fixtures { Deal, Small, cover_of, first_jams, tangle_of }
-import ./insurers { Amounts, Pounds, seat_count }
+import ./fixtures { Deal, Small, amounts, cover_of, first_jams, tangle_of }
+import ./insurers { Amounts, seat_count }
 import ./settlement { Bill, settle }
 
 fn jam(bill: Bill, cover: Cover, cash: Amounts) -> Run {
@@ -48,8 +47,8 @@ test "a reader who adds up the printed journey finds where the bill came to rest
   uninsured: Small,
   deals: List<Deal>,
 ) {
-  bill = Bill { claims: arrays.map(claims, amount => Pounds(amount)), uninsured }
-  run = jam(bill, tangle_of(deals), arrays.map(cash, amount => Pounds(amount)))
+  bill = Bill { claims: amounts(claims), uninsured }
+  run = jam(bill, tangle_of(deals), amounts(cash))
   var moves = List<(Text, Text, Int)>()
   for line in of_run(run) {
     match line.words().list() {
