@@ -52,7 +52,7 @@ pub fn follow(claims: Amounts, cover: Cover) -> Journey {
   var bills: [Int; seat_count] = [claims[0], claims[1], claims[2], claims[3]]
   var held = bills
   var hops = List<Hop>()
-  while owed.find_where(payout => is_behind(payout, bills)) is some(position) {
+  while next_to_take(owed, bills) is some(position) {
     decreases owed.sum(payout => max(payout.contract.layer.to - payout.amount, 0))
     invariant owed.size == cover.contracts.size
     invariant every at, payout in owed {
@@ -79,6 +79,21 @@ pub fn follow(claims: Amounts, cover: Cover) -> Journey {
   }
 
   Journey { hops, owed, held }
+}
+
+// Any order gives the same totals, but the journey reads best if the lowest layers fill first.
+fn next_to_take(owed: [Payout], bills: [Int; seat_count]) -> Int? {
+  claim if result is some(position) {
+    0 <= position < owed.size and is_behind(owed[position], bills)
+  } else {
+    every payout in owed { not is_behind(payout, bills) }
+  }
+
+  position = try owed.find_min_by(payout => {
+    if is_behind(payout, bills) { Int(payout.contract.layer.from) } else { Int.max_value() }
+  })
+
+  if is_behind(owed[position], bills) { position } else { none }
 }
 
 // Says whether a contract has yet to take some of its share of what its buyer has been billed.

@@ -23,6 +23,11 @@ test "a bill goes round a circle until a layer is used up" {
   expect journey.held == [150, 100, 0, 0]
 }
 
+test "a buyer's lowest layer fills first" {
+  journey = follow([250, 0, 0, 0], cover_of([(0, 1, 200, 400), (0, 2, 0, 200)]))
+  expect route(journey) == [(1, 200), (0, 50)]
+}
+
 test "a circle makes no bill out of nothing" {
   journey = follow([0, 0, 300, 0], cover_of([(0, 1, 0, 500), (1, 0, 0, 500)]))
   expect journey.hops.is_empty()
