@@ -106,8 +106,11 @@ pub fn View.worst_risk(self) -> Request? uses nothing {
   var worst: Request? = none, best_gain = 0.0
   for request in @possible_requests() {
     for seller in sellers {
+      relief = -@cost_of_change(request.shaft, @book_with(request, seller.seat))
+      if relief <= best_gain { continue }
+
       guess = seller.quote(request) else continue
-      gain = -@cost_of_change(request.shaft, @book_with(request, seller.seat)) - F64(guess.premium)
+      gain = relief - F64(guess.premium)
       if gain > best_gain {
         worst = request
         best_gain = gain
