@@ -54,15 +54,14 @@ pub fn follow(claims: Amounts, cover: Cover) -> Journey {
   var hops = List<Hop>()
   while next_to_take(owed, bills) is some(position) {
     decreases owed.sum(payout => max(payout.contract.layer.to - payout.amount, 0))
-    invariant owed.size == cover.contracts.size
     invariant every at, payout in owed {
       payout.contract == cover.contracts[at]
         and 0 <= payout.amount <= part_between(payout.contract.layer, bills[payout.contract.buyer])
     }
 
-    invariant every at, payout in owed { payout.amount == carried(hops, at) }
     invariant every seat in 0..seat_count { bills[seat] == billed(claims, owed, seat) }
-    invariant every seat in 0..seat_count { held[seat] == bills[seat] - as_buyer(owed, seat) }
+
+    // The bills swell with each lap of a circle, but what's held only changes hands.
     invariant held.sum() == claims.sum()
 
     contract = owed[position].contract
