@@ -21,3 +21,27 @@ SPEC.md is a short brief. These are the answers that the game takes for now.
 5. Nobody profits from a breakdown or pays more than they have, and nobody leaves a bill unpaid
    while they still have cash.
 6. Trading never makes or destroys money.
+
+## Other rules
+src/help.txt gives the main rules of play. This is the fine print.
+
+- Everyone starts with £600. A frame is worth £100 to £300.
+- Two insurers may have inspected the same frame. A breakdown doesn't change a frame's condition.
+- The first turn moves round the table each day, and whoever is earlier in the turn wins a tied bid.
+- A premium is at least £1, and at most the frame's value or the layer's limit.
+- A frame with no insurer is put up for bids again each morning.
+- Layers begin and end at multiples of £50, and go no higher than the shaft's whole value.
+- A buyer's layers on one shaft can't overlap. It needn't insure any frame there to buy one.
+- Each day you may call for quotes three times, and an opponent once. No opponent asks for the same
+  layer twice.
+- A buyer may take any quote or none. Opponents allow for a seller that may not be able to pay.
+- Opponents learn from snaps and quiet shifts, but draw no conclusions from anyone's prices.
+- Premiums are paid as a shift starts, the mill's first. A contract lapses if its buyer can't pay.
+- All of a shaft's snaps in one shift are one breakdown. Shafts are settled in the order A, B, C.
+- An insurer that's short pays the mill first, and then its contracts, oldest first. Its own cover
+  still pays on all that it was billed.
+- Ruin comes from leaving a bill unpaid, not from having no cash. A ruined insurer's policies and
+  contracts last to the end of that shift.
+- The game ends early if you're ruined or all your opponents are. Insurers with equal cash share
+  the win.
+- The end of the input quits the game. Nothing is saved.
