@@ -33,8 +33,25 @@ pub spec fn mill_loss(book: Book, outcome: Outcome) -> Int {
   })
 }
 
+// The value of the stopped frames that this insurer insures.
+pub spec fn insured_loss(book: Book, outcome: Outcome, seat: Int) -> Int {
+  [0, 1, 2, 3].sum(place => {
+    has_stopped = outcome.is_jammed or outcome.snapped.get(place) == true
+    if has_stopped and book.frames.get(place) is some(listing) and is_insured_by(listing, seat) {
+      listing.value
+    } else {
+      0
+    }
+  })
+}
+
+pub spec fn is_insured_by(listing: Listing, seat: Int) -> Bool {
+  listing.policy is some(policy) and policy.seat == seat
+}
+
 pub fn Book.bill(self, outcome: Outcome) -> Bill {
   claim result.claims.sum() + result.uninsured == mill_loss(self, outcome)
+  claim every seat in 0..seat_count { result.claims[seat] == insured_loss(self, outcome, seat) }
 
   var bill = Bill { claims: [0; seat_count] }
   for place, listing in @frames {

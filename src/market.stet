@@ -1,9 +1,9 @@
 // All that's public, and every movement of money.
-import ./book { Book, Quote, mill_loss }
-import ./cover { Contract, Layer }
+import ./book { Book, Quote, insured_loss, mill_loss }
+import ./cover { Contract, Layer, as_buyer, as_seller, part_between }
 import ./insurers { Amounts, Pounds, Seat, seat_count, seats }
 import ./mill { Frame, Outcome, Shaft, shaft_count }
-import ./settlement { Settlement, settle }
+import ./settlement { Settlement, falls_short, settle }
 
 pub const starting_cash = 600
 
@@ -105,12 +105,49 @@ fn Market.pay_premium(edit self, contract: Contract) -> Bool {
 // Records a shaft's shift and pays for what stopped. An insurer that can't pay in full is ruined,
 // but stays in the books until `wind_up`, so that it's still billed for the rest of the shift.
 pub fn Market.pay_for(edit self, shaft: Shaft, outcome: Outcome) -> Settlement {
+  spec book = (old @books)[Int(shaft)]
+
   // The cash that leaves the insurers, plus what goes unpaid, is the value of the stopped frames.
   claim every seat in 0..seat_count { @cash[seat] == (old @cash)[seat] - result.borne[seat] }
-  claim result.borne.sum() + result.unpaid == mill_loss((old @books)[Int(shaft)], outcome)
-  claim @mill_losses == old @mill_losses + mill_loss((old @books)[Int(shaft)], outcome)
+  claim result.borne.sum() + result.unpaid == mill_loss(book, outcome)
+  claim @mill_losses == old @mill_losses + mill_loss(book, outcome)
+  claim @unpaid == old @unpaid + result.unpaid
   claim every payout in result.paid {
     0 <= payout.amount <= payout.contract.layer.to - payout.contract.layer.from
+  }
+
+  // It's this shaft's bill and cover, and the insurers' real cash, that are settled.
+  claim result == settle(book.bill(outcome), book.cover, old @cash)
+
+  // Each contract owes its layer of what its buyer is billed, for frames and for cover that it
+  // sold.
+  claim result.journey.owed.size == book.cover.contracts.size
+  claim every position, contract in book.cover.contracts {
+    billed =
+      insured_loss(book, outcome, contract.buyer) + as_seller(result.journey.owed, contract.buyer)
+    result.journey.owed[position].contract == contract
+      and result.journey.owed[position].amount == part_between(contract.layer, billed)
+  }
+
+  // Each insurer pays for its own frames and the cover that it sold, and collects on what it
+  // bought.
+  claim every seat in 0..seat_count {
+    result.borne[seat]
+      == insured_loss(book, outcome, seat)
+        - result.unmet_claims[seat]
+        + as_seller(result.paid, seat)
+        - as_buyer(result.paid, seat)
+  }
+
+  // Nobody profits, and nobody leaves the mill or a buyer short while they still have cash.
+  claim every seat in 0..seat_count { @cash[seat] <= (old @cash)[seat] }
+  claim every seat in 0..seat_count {
+    if falls_short(result, seat) { @cash[seat] == 0 }
+  }
+
+  // Whoever leaves anyone short is ruined, and nobody else is.
+  claim every seat in 0..seat_count {
+    @is_ruined[seat] == ((old @is_ruined)[seat] or falls_short(result, seat))
   }
 
   bill = @book(shaft).bill(outcome)

@@ -60,3 +60,19 @@ test "falling short ruins an insurer and ends its business, but paying its last 
   expect market.cash == [0, 0, 550, 600]
   expect market.is_ruined == [false, true, false, false]
 }
+
+test "a seller that leaves only its buyer short is ruined too" {
+  var market = empty_market()
+  insure(edit market, :a, [0, 0, 0, 0])
+  market.sign(on_shaft_a(0, 0, 700), Quote { seat: 1, premium: 5 })
+  expect market.pay_for(:a, first_jams).unpaid == 0
+  expect market.cash == [200, 0, 600, 600]
+  expect market.is_ruined == [false, true, false, false]
+}
+
+test "cover on one shaft pays nothing for another" {
+  var market = empty_market()
+  insure(edit market, :b, [0, 2])
+  market.sign(on_shaft_a(0, 0, 100), Quote { seat: 1, premium: 5 })
+  expect market.pay_for(:b, first_jams).borne == [100, 0, 200, 0]
+}

@@ -50,6 +50,11 @@ pub fn settle(bill: Bill, cover: Cover, cash: Amounts) -> Settlement {
   }
 
   claim result.journey == follow(bill.claims, cover)
+  claim result.journey.owed.size == cover.contracts.size
+  claim every position, contract in cover.contracts {
+    result.journey.owed[position].contract == contract
+  }
+
   claim every position, payout in result.paid {
     payout.amount == result.journey.owed[position].amount
       or (payout.amount < result.journey.owed[position].amount
@@ -103,8 +108,18 @@ pub fn Settlement.returned(self, position: Int) -> Int {
   @journey.owed[position].amount - @paid[position].amount
 }
 
+// Says whether an insurer paid the mill, or the buyers of its cover, less than it owed them.
+pub spec fn falls_short(settled: Settlement, seat: Int) -> Bool {
+  (settled.unmet_claims.get(seat) else 0) > 0
+    or as_seller(settled.paid, seat) < as_seller(settled.journey.owed, seat)
+}
+
 // All that an insurer owed and didn't pay, to the mill or to other insurers.
 pub fn Settlement.shortfall(self, seat: Seat) -> Int {
+  claim if @paid.map(payout => payout.contract) == @journey.owed.map(payout => payout.contract) {
+    result == @unmet_claims[seat] + as_seller(@journey.owed, seat) - as_seller(@paid, seat)
+  }
+
   var total = @unmet_claims[seat]
   for position, payout in @paid {
     if payout.contract.seller == seat { total += @returned(position) }
