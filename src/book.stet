@@ -1,5 +1,5 @@
 // The public record of one shaft: its frames, who insures them, and the cover that's been traded.
-import ./cover { Cover }
+import ./cover { Contract, Cover }
 import ./insurers { Pounds, Seat, seat_count }
 import ./mill { Outcome, frames_per_shaft }
 import ./settlement { Bill }
@@ -64,6 +64,35 @@ pub fn Book.bill(self, outcome: Outcome) -> Bill {
   }
 
   bill
+}
+
+// What the mill pays each shift for this shaft's policies.
+pub spec fn policy_premiums(book: Book) -> Int {
+  book.frames.sum(listing => listing.policy?.premium else 0)
+}
+
+// What an insurer earns each shift from this shaft: its policies and the cover that it sold, less
+// the cover that it bought.
+pub spec fn earnings(book: Book, seat: Int) -> Int {
+  from_policies(book.frames, seat) + from_contracts(book.cover.contracts, seat)
+}
+
+pub spec fn from_policies(frames: [Listing], seat: Int) -> Int {
+  frames.sum(listing => {
+    if listing.policy is some(policy) and policy.seat == seat { policy.premium } else { 0 }
+  })
+}
+
+pub spec fn from_contracts(contracts: [Contract], seat: Int) -> Int {
+  contracts.sum(contract => {
+    if contract.seller == seat {
+      contract.premium
+    } else if contract.buyer == seat {
+      -contract.premium
+    } else {
+      0
+    }
+  })
 }
 
 pub fn Book.record(edit self, outcome: Outcome) {

@@ -1,5 +1,7 @@
 // All that's public, and every movement of money.
-import ./book { Book, Quote, insured_loss, mill_loss }
+import ./book {
+  Book, Quote, earnings, from_contracts, from_policies, insured_loss, mill_loss, policy_premiums,
+}
 import ./cover { Contract, Layer, as_buyer, as_seller, part_between }
 import ./insurers { Amounts, Pounds, Seat, seat_count, seats }
 import ./mill { Frame, Outcome, Shaft, shaft_count }
@@ -73,22 +75,69 @@ pub fn Market.sign(edit self, request: Request, quote: Quote) {
 // Pays one shift's premiums, starting with the mill's. Returns the contracts that have lapsed
 // because their buyers couldn't pay.
 pub fn Market.pay_premiums(edit self) -> List<(Shaft, Contract)> {
-  for shaft in Shaft.all {
-    for policy in @book(shaft).frames.filter_map(listing => listing.policy) {
-      @cash[policy.seat] += policy.premium
-      @mill_premiums += policy.premium
-    }
+  // Each insurer gets just what it earns from the policies, and from the contracts that are left.
+  claim every seat in 0..seat_count {
+    @cash[seat] == (old @cash)[seat] + @books.sum(book => earnings(book, seat))
   }
+
+  claim @mill_premiums == old @mill_premiums + @books.sum(book => policy_premiums(book))
+  claim every at, book in @books {
+    book.frames == (old @books)[at].frames
+      and every contract in book.cover.contracts { (old @books)[at].cover.contracts.has(contract) }
+  }
+
+  for shaft in Shaft.all { @pay_policies(shaft) }
 
   var lapsed = List<(Shaft, Contract)>()
   for shaft in Shaft.all {
-    var position = 0
-    while @book(shaft).cover.contracts.get(position) is some(contract) {
-      if @pay_premium(contract) {
-        position += 1
-      } else {
-        lapsed.push((shaft, @books[Int(shaft)].cover.remove(position)))
+    for contract in @pay_contracts(shaft) { lapsed.push((shaft, contract)) }
+  }
+
+  lapsed
+}
+
+fn Market.pay_policies(edit self, shaft: Shaft) {
+  claim every seat in 0..seat_count {
+    @cash[seat] == (old @cash)[seat] + from_policies(@books[Int(shaft)].frames, seat)
+  }
+
+  claim @mill_premiums == old @mill_premiums + policy_premiums(@books[Int(shaft)])
+
+  for listing in @books[Int(shaft)].frames {
+    policy = listing.policy else continue
+    @cash[policy.seat] += policy.premium
+    @mill_premiums += policy.premium
+  }
+}
+
+// Goes through a shaft's contracts oldest first, and returns those that lapse.
+fn Market.pay_contracts(edit self, shaft: Shaft) -> List<Contract> {
+  claim every seat in 0..seat_count {
+    @cash[seat] == (old @cash)[seat] + from_contracts(@books[Int(shaft)].cover.contracts, seat)
+  }
+
+  claim every at, book in @books {
+    if at == Int(shaft) {
+      book.frames == (old @books)[at].frames and every contract in book.cover.contracts {
+        (old @books)[at].cover.contracts.has(contract)
       }
+    } else {
+      book == (old @books)[at]
+    }
+  }
+
+  var lapsed = List<Contract>(), position = 0
+  while @book(shaft).cover.contracts.get(position) is some(contract) {
+    invariant 0 <= position <= @books[Int(shaft)].cover.contracts.size
+    invariant every seat in 0..seat_count {
+      @cash[seat]
+        == (old @cash)[seat] + from_contracts(@books[Int(shaft)].cover.contracts[..position], seat)
+    }
+
+    if @pay_premium(contract) {
+      position += 1
+    } else {
+      lapsed.push(@books[Int(shaft)].cover.remove(position))
     }
   }
 
@@ -96,6 +145,8 @@ pub fn Market.pay_premiums(edit self) -> List<(Shaft, Contract)> {
 }
 
 fn Market.pay_premium(edit self, contract: Contract) -> Bool {
+  claim result == (contract.premium <= (old @cash)[contract.buyer])
+
   if @cash[contract.buyer] < contract.premium { return false }
   @cash[contract.buyer] -= contract.premium
   @cash[contract.seller] += contract.premium

@@ -76,3 +76,13 @@ test "cover on one shaft pays nothing for another" {
   market.sign(on_shaft_a(0, 0, 100), Quote { seat: 1, premium: 5 })
   expect market.pay_for(:b, first_jams).borne == [100, 0, 200, 0]
 }
+
+test "the mill's premiums come first, and a buyer may spend its last pound on cover" {
+  var market = empty_market()
+  insure(edit market, :c, [0])
+  market.sign(on_shaft_a(0, 0, 700), Quote { seat: 1, premium: 610 })
+  market.sign(on_shaft_a(0, 700, 750), Quote { seat: 2, premium: 1 })
+  market.sign(on_shaft_a(3, 0, 50), Quote { seat: 2, premium: 7 })
+  expect market.pay_premiums().map(((shaft, contract)) => (shaft, contract.premium)) == [(:a, 1)]
+  expect market.cash == [0, 1210, 607, 593]
+}

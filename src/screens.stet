@@ -1,5 +1,5 @@
 // The tables that the player reads. They're made from a View, so they can't give away a secret.
-import ./book { Book, Quote }
+import ./book { Book, Quote, earnings }
 import ./cover { Contract }
 import ./game { Tender }
 import ./insurers { seats, you }
@@ -80,6 +80,9 @@ pub fn risks(view: View, shafts: [Shaft]) -> List<Text> {
 }
 
 fn net_premiums(book: Book) -> Int {
+  // `Market.pay_premiums` pays you this same amount, unless a contract lapses.
+  claim result == earnings(book, you)
+
   var total = 0
   for listing in book.frames {
     if listing.policy is some(policy) and policy.seat == you { total += policy.premium }
