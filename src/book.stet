@@ -1,5 +1,5 @@
 // The public record of one shaft: its frames, who insures them, and the cover that's been traded.
-import ./cover { Contract, Cover }
+import ./cover { Contract, Cover, is_party }
 import ./insurers { Pounds, Seat, seat_count }
 import ./mill { Outcome, frames_per_shaft }
 import ./settlement { Bill }
@@ -102,8 +102,25 @@ pub fn Book.record(edit self, outcome: Outcome) {
   }
 }
 
+// Says whether an insurer has no policy on this shaft, and has neither bought nor sold cover on it.
+pub spec fn is_absent(book: Book, seat: Int) -> Bool {
+  (every listing in book.frames { not is_insured_by(listing, seat) })
+    and every contract in book.cover.contracts { not is_party(contract, seat) }
+}
+
+pub proof fn the_absent_earn_nothing(book: Book, seat: Int) {
+  claim if is_absent(book, seat) { earnings(book, seat) == 0 }
+}
+
 // Ends an insurer's policies, and every contract that it bought or sold.
 pub fn Book.strike_off(edit self, seat: Seat) {
+  // All other business stays as it was.
+  claim @cover.contracts == (old @cover.contracts).filter(contract => not is_party(contract, seat))
+  claim every place, listing in old @frames {
+    @frames[place]
+      == if is_insured_by(listing, seat) { Listing { ..listing, policy: none } } else { listing }
+  }
+
   @cover.remove_party(seat)
   for edit listing in @frames {
     if listing.policy?.seat == seat { listing.policy = none }

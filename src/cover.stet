@@ -68,8 +68,18 @@ pub fn Cover.add(edit self, contract: Contract) {
 
 pub fn Cover.remove(edit self, position: Int) -> Contract { @contracts.remove(position) }
 
+pub spec fn is_party(contract: Contract, seat: Int) -> Bool {
+  contract.buyer == seat or contract.seller == seat
+}
+
 pub fn Cover.remove_party(edit self, seat: Seat) {
+  claim @contracts == (old @contracts).filter(contract => not is_party(contract, seat))
+
   for position in reverse 0..@contracts.size {
+    invariant @contracts
+      == (old @contracts)[..position]
+        + (old @contracts)[position..].filter(contract => not is_party(contract, seat))
+
     contract = @contracts[position]
     if contract.buyer == seat or contract.seller == seat { _ = @remove(position) }
   }

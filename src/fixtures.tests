@@ -51,3 +51,10 @@ pub fn insure(edit market: Market, shaft: Shaft, insurers: [Seat]) {
 pub const quiet = Outcome { snapped: [false, false, false, false] }
 pub const first_snaps = Outcome { snapped: [true, false, false, false] }
 pub const first_jams = Outcome { ..first_snaps, is_jammed: true }
+
+// Ruins an insurer by a jam on shaft A, all of whose frames it takes over.
+pub fn ruin(edit market: Market, seat: Seat) {
+  insure(edit market, :a, [seat; 4])
+  _ = market.pay_for(:a, first_jams)
+  market.wind_up(seat)
+}

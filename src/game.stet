@@ -1,9 +1,9 @@
 // A week at the mill. This is the only module that holds both the market and the secrets.
 import random { Rng }
-import ./book { Book, Quote }
+import ./book { Book, Quote, is_absent }
 import ./cover { Contract }
-import ./insurers { Pounds, Seat, seat_count, you }
-import ./market { Market, Request, layer_step }
+import ./insurers { Pounds, Seat, seat_count, seats, you }
+import ./market { Market, Request, is_wound_up, layer_step }
 import ./mill { Frame, Outcome, Shaft, frames_per_shaft }
 import ./pricing { View }
 import ./secrets { Secrets }
@@ -13,6 +13,8 @@ import ./settlement { Bill, Settlement }
 pub const days = ["Monday", "Tuesday", "Wednesday", "Thursday", "Friday", "Saturday"]
 
 pub type Game { pub readonly market: Market, pub readonly day: Size = 0, secrets: Secrets }
+  claim @day <= days.size
+  claim is_wound_up(@market)
 
 pub fn Game.new(seed: Int) -> Game {
   var luck = random.new(seed)
@@ -27,6 +29,11 @@ fn deal_book(edit luck: Rng) -> Book {
 }
 
 pub fn Game.is_over(self) -> Bool {
+  claim result
+    == (@day >= 6
+      or @market.is_ruined[0]
+      or every seat in 1..seat_count { @market.is_ruined[seat] })
+
   @day == days.size or @market.is_ruined[you] or @market.standing().size == 1
 }
 
@@ -84,7 +91,15 @@ pub fn Game.hold_tenders(edit self, your_bids: [(Frame, Pounds?)]) -> List<Tende
     Tender { frame, bids: @sealed_prices(yours, view => view.bid(frame)) }
   })
 
-  for edit tender in tenders { tender.winner = @market.award(tender.frame, tender.bids) }
+  for edit tender in tenders {
+    invariant is_wound_up(@market)
+    invariant every each in tenders {
+      every bid in each.bids { not @market.is_ruined[bid.seat] }
+    }
+
+    tender.winner = @market.award(tender.frame, tender.bids)
+  }
+
   tenders
 }
 
@@ -106,18 +121,55 @@ pub data Shift { lapsed: List<(Shaft, Contract)>, runs: List<Run>, ruined: List<
 
 pub fn Game.work_shift(edit self) -> Shift {
   require not @is_over()
+  claim @day == old @day + 1
+  claim every seat in seats {
+    result.ruined.has(seat) == (@market.is_ruined[seat] and not (old @market).is_ruined[seat])
+  }
 
   standing = @market.standing()
   lapsed = @market.pay_premiums()
+  prove every seat in 0..seat_count {
+    if @market.is_ruined[seat] {
+      every book in @market.books { is_absent(book, seat) }
+    }
+  }
+
+  prove every seat in 0..seat_count {
+    if @market.is_ruined[seat] { @market.cash[seat] == 0 }
+  } by {
+    book.the_absent_earn_nothing(@market.books[0], seat)
+    book.the_absent_earn_nothing(@market.books[1], seat)
+    book.the_absent_earn_nothing(@market.books[2], seat)
+  }
+
   var runs = List<Run>()
   for shaft in @running_shafts() {
+    invariant every seat in 0..seat_count {
+      if @market.is_ruined[seat] { @market.cash[seat] == 0 }
+    }
+
+    invariant every seat in 0..seat_count {
+      if (old @market).is_ruined[seat] {
+        @market.is_ruined[seat] and every book in @market.books { is_absent(book, seat) }
+      }
+    }
+
     outcome = @secrets.spin(shaft)
     bill = @market.book(shaft).bill(outcome)
     runs.push(Run { shaft, outcome, bill, settled: @market.pay_for(shaft, outcome) })
   }
 
   ruined = standing.filter(seat => @market.is_ruined[seat])
-  for seat in ruined { @market.wind_up(seat) }
+  for at, seat in ruined {
+    invariant every gone in 0..seat_count {
+      if (old @market).is_ruined[gone] or ruined[..at].has(gone) {
+        every book in @market.books { is_absent(book, gone) }
+      }
+    }
+
+    @market.wind_up(seat)
+  }
+
   @day += 1
   Shift { lapsed, runs, ruined }
 }

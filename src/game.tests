@@ -1,3 +1,5 @@
+import ./fixtures { empty_market, insure, ruin }
+
 // Makes the morning's deals, with your seat played like the others.
 fn trade(edit game: Game) {
   for shaft in game.running_shafts() {
@@ -63,4 +65,35 @@ test "the shafts start one a day, and the first turn moves round the table" {
   expect (game.running_shafts(), game.turn_order()) == ([:a], [0, 1, 2, 3])
   _ = game.work_shift()
   expect (game.running_shafts(), game.turn_order()) == ([:a, :b], [1, 2, 3, 0])
+}
+
+test "whoever is ruined loses its policies and contracts when that shift ends" {
+  (doomed, other) = each((you, Seat(2)), (Seat(2), you))
+  var market = empty_market()
+  for shaft in Shaft.all { insure(edit market, shaft, [doomed; 4]) }
+  layer = cover.Layer { from: 0, to: 50 }
+  market.sign(Request { buyer: doomed, shaft: :c, layer }, Quote { seat: other, premium: 1 })
+  market.sign(Request { buyer: other, shaft: :c, layer }, Quote { seat: doomed, premium: 1 })
+
+  var game = Game { ..Game(1), market }
+  expect game.work_shift().ruined == [doomed]
+  for book in game.market.books {
+    expect book.cover.contracts.is_empty() and book.frames.all(listing => listing.policy is none)
+  }
+
+  expect game.uninsured_frames(:a).size == 4 and not game.turn_order().has(doomed)
+}
+
+test "the game ends after six shifts, or when you're ruined or all your opponents are" {
+  (ruined, day, is_over): (List<Seat>, Size, Bool) = each(
+    ([], 5, false),
+    ([], 6, true),
+    ([you], 1, true),
+    ([1, 3], 1, false),
+    ([1, 2, 3], 1, true),
+    ([0, 1, 2, 3], 1, true),
+  )
+  var market = empty_market()
+  for seat in ruined { ruin(edit market, seat) }
+  expect Game { ..Game(1), market, day }.is_over() == is_over
 }

@@ -1,6 +1,7 @@
 // All that's public, and every movement of money.
 import ./book {
-  Book, Quote, earnings, from_contracts, from_policies, insured_loss, mill_loss, policy_premiums,
+  Book, Quote, earnings, from_contracts, from_policies, insured_loss, is_absent, mill_loss,
+  policy_premiums,
 }
 import ./cover { Contract, Layer, as_buyer, as_seller, part_between }
 import ./insurers { Amounts, Pounds, Seat, seat_count, seats }
@@ -31,6 +32,15 @@ pub fn Market.book(self, shaft: Shaft) -> read Book { @books[Int(shaft)] }
 
 // The insurers that aren't ruined.
 pub fn Market.standing(self) -> List<Seat> { seats.filter(seat => not @is_ruined[seat]) }
+
+// Says whether each ruined insurer is out of the game, with no cash, policies or contracts.
+pub spec fn is_wound_up(market: Market) -> Bool {
+  every seat in 0..seat_count {
+    if market.is_ruined[seat] {
+      market.cash[seat] == 0 and every book in market.books { is_absent(book, seat) }
+    }
+  }
+}
 
 // The richest of the insurers that aren't ruined.
 pub fn Market.leaders(self) -> List<Seat> {
@@ -201,6 +211,13 @@ pub fn Market.pay_for(edit self, shaft: Shaft, outcome: Outcome) -> Settlement {
     @is_ruined[seat] == ((old @is_ruined)[seat] or falls_short(result, seat))
   }
 
+  // A breakdown ends no policy or contract.
+  claim every at, before in old @books {
+    @books[at].cover == before.cover and every place, listing in before.frames {
+      @books[at].frames[place].policy == listing.policy
+    }
+  }
+
   bill = @book(shaft).bill(outcome)
   settled = settle(bill, @book(shaft).cover, @cash)
   for seat in 0..seat_count {
@@ -216,6 +233,12 @@ pub fn Market.pay_for(edit self, shaft: Shaft, outcome: Outcome) -> Settlement {
 
 pub fn Market.wind_up(edit self, seat: Seat) {
   require @is_ruined[seat]
+  claim every book in @books { is_absent(book, seat) }
+  claim every other in 0..seat_count {
+    every at, book in old @books {
+      if is_absent(book, other) { is_absent(@books[at], other) }
+    }
+  }
 
   for edit book in @books { book.strike_off(seat) }
 }

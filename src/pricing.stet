@@ -63,6 +63,10 @@ fn View.price(self, cost: F64, limit: Pounds) -> Quote? {
 }
 
 pub fn View.bid(self, frame: Frame) -> Quote? uses nothing {
+  claim if result is some(bid) {
+    bid.seat == @seat and 1 <= bid.premium <= @market.book(frame.shaft).frames[frame.place].value
+  }
+
   var insured = copy @market.book(frame.shaft)
   insured.frames[frame.place].policy = Quote { seat: @seat, premium: 0 }
   @price(@cost_of_change(frame.shaft, insured), insured.frames[frame.place].value)
