@@ -51,6 +51,10 @@ pub fn price(answer: [Text], request: Request) -> Pounds {
 
 // Reads a shaft and two amounts.
 pub fn request(answer: [Text], market: Market, running: [Shaft]) -> Request {
+  claim if succeeds {
+    result.buyer == you and running.has(result.shaft) and market.refusal(result) is none
+  }
+
   malformed = Mistake { message: "Name a shaft and two amounts, as in A 100 300." }
   [letter, low, high] = answer else fail malformed
   (some(from), some(to)) = (amount(low), amount(high)) else fail malformed

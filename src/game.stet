@@ -45,9 +45,7 @@ pub fn Game.turn_order(self) -> List<Seat> {
   @market.standing().sorted_by(seat => (seat - @day).floor_mod(seat_count))
 }
 
-pub fn Game.view(self, seat: Seat) -> View {
-  View { market: @market, seat, inspections: @secrets.inspected_by(seat) }
-}
+pub fn Game.view(self, seat: Seat) -> View { View(@market, seat, @secrets.inspected_by(seat)) }
 
 // Two games that differ only in what an insurer can't know get the same decisions from it.
 pub proof fn secrets_change_no_decision(
@@ -87,6 +85,21 @@ pub data Tender { frame: Frame, bids: List<Quote>, winner: Quote? = none }
 
 // Takes your bid for each frame. No bid is opened until they've all been made.
 pub fn Game.hold_tenders(edit self, your_bids: [(Frame, Pounds?)]) -> List<Tender> {
+  // Each opponent bids from its own view, as it was before any bid was opened.
+  claim every tender in result {
+    every bid in tender.bids {
+      bid.seat == you or (old self).view(bid.seat).bid(tender.frame) == bid
+    }
+  }
+
+  claim every tender in result {
+    every seat in 1..seat_count {
+      if not @market.is_ruined[seat] and (old self).view(seat).bid(tender.frame) is some(bid) {
+        tender.bids.has(bid)
+      }
+    }
+  }
+
   var tenders = your_bids.map(((frame, yours)) => {
     Tender { frame, bids: @sealed_prices(yours, view => view.bid(frame)) }
   })
@@ -105,6 +118,20 @@ pub fn Game.hold_tenders(edit self, your_bids: [(Frame, Pounds?)]) -> List<Tende
 
 pub fn Game.call_for_quotes(edit self, request: Request, yours: Pounds?) -> List<Quote> {
   require request.buyer != you or yours is none
+
+  // Each opponent quotes from its own view, to which only the request has been added.
+  claim @market.requests == old @market.requests + [request]
+  claim every quote in result {
+    quote.seat == you or @view(quote.seat).quote(request) == quote
+  }
+
+  claim every seat in 1..seat_count {
+    if seat != request.buyer
+        and not @market.is_ruined[seat]
+        and @view(seat).quote(request) is some(quote) {
+      result.has(quote)
+    }
+  }
 
   @market.announce(request)
   @sealed_prices(yours, view => if view.seat == request.buyer { none } else { view.quote(request) })

@@ -1,6 +1,27 @@
 import cli
 import io
+import ./game { Game }
+import ./insurers { you }
 import ./play
+import ./screens
+
+// An opponent asks only for the layer that its own view picks, and signs only with the seller that
+// its own view picks from that call's quotes.
+claim before Game.call_for_quotes(game, request, _) {
+  request.buyer == you or game.view(request.buyer).worst_risk() == request
+}
+
+claim before Game.sign(game, request, quote) {
+  request.buyer == you
+    or (last Game.call_for_quotes(_, request, _) returned quotes
+      and game.view(request.buyer).choose(request, quotes) == quote)
+}
+
+// The tables that you're shown are made from your own view.
+claim before screens.frames(view, _) { view.seat == you }
+claim before screens.risks(view, _) { view.seat == you }
+claim before screens.rival_request(view, _) { view.seat == you }
+claim before screens.your_quotes(view, _, _) { view.seat == you }
 
 // Insuring the Spinning Mill: a game of passing risk around. Type help as you play for the rules.
 data Options {

@@ -47,6 +47,47 @@ test "looking things up shows only your own inspections, and doesn't use up a tu
   expect looked_up.count("  ?  ") == 9
 }
 
+// Trades with no conversation. Every seat decides from its own view, and yours as the clerk would.
+// Returns the lines that announce what was decided.
+fn trade_in_silence(edit game: Game) -> List<Text> {
+  var lines = List<Text>()
+  for shaft in game.running_shafts() {
+    bids = game.uninsured_frames(shaft).map(frame => (frame, game.view(you).bid(frame)?.premium))
+    if not bids.is_empty() { lines.append(screens.opened_bids(game.hold_tenders(bids))) }
+  }
+
+  for seat in game.turn_order() {
+    for _ in 0..if seat == you { 3 } else { 1 } {
+      request = game.view(seat).worst_risk() else break
+      yours = if seat == you { none } else { game.view(you).quote(request)?.premium }
+      quotes = game.call_for_quotes(request, yours)
+      chosen = game.view(seat).choose(request, quotes)
+      lines.push(screens.deal(request, chosen))
+      game.sign(request, chosen else break)
+    }
+  }
+
+  lines
+}
+
+test "at the terminal, every insurer decides as it would from its own view alone" with scenarios {
+  set_time_limit(300s)
+  seed = each(1..5)
+  var game = Game(seed), expected = List<Text>()
+  while not game.is_over() {
+    expected.append(trade_in_silence(edit game))
+    _ = game.work_shift()
+  }
+
+  expected.append(screens.reckoning(game.market))
+  var found = 0
+  for line in transcript("--seed {seed}", "clerk\n".repeat(100)).lines() {
+    if expected.get(found) == line { found += 1 }
+  }
+
+  expect expected[found..] == []
+}
+
 const babble = [
   "clerk",
   "pass",

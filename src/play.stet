@@ -103,6 +103,22 @@ fn no_bid(frame: Frame) -> (Frame, Pounds?) { (frame, none) }
 
 // An opponent calls for quotes on its worst risk, and you may give one.
 fn Session.offer_cover(edit self, buyer: Seat) {
+  // Whether it asks, and whether it signs, are its own decisions. The rules in main.stet cover what
+  // it asks for and whom it signs with.
+  claim if succeeds {
+    Game.call_for_quotes.calls.size
+      == if (old @game).view(buyer).worst_risk() is none { 0 } else { 1 }
+  }
+
+  claim if succeeds {
+    Session.conclude.calls.size == Game.call_for_quotes.calls.size
+  }
+
+  claim before Session.conclude(session, request, chosen) {
+    last Game.call_for_quotes returned quotes
+      and session.game.view(buyer).choose(request, quotes) == chosen
+  }
+
   request = @game.view(buyer).worst_risk() else return
   view = @game.view(you)
   advice = view.quote(request)?.premium
@@ -135,6 +151,8 @@ fn Session.seek_cover(edit self) {
 }
 
 fn Session.choose_layer(edit self, advice: Request?) -> Request? {
+  claim if succeeds and result is some(request) { request.buyer == you or advice == request }
+
   market = copy @game.market
   running = @game.running_shafts()
   hint = advice.map(wanted => "asks {wanted.shaft.letter} {wanted.layer.from} {wanted.layer.to}")
@@ -164,6 +182,12 @@ fn Session.choose_seller(edit self, request: Request, quotes: [Quote]) -> Quote?
 }
 
 fn Session.conclude(edit self, request: Request, chosen: Quote?) {
+  claim if chosen is some(quote) {
+    Game.sign(_, request, quote) called
+  } else {
+    Game.sign never called
+  }
+
   if chosen is some(quote) { @game.sign(request, quote) }
   Console.print(screens.deal(request, chosen))
 }

@@ -7,8 +7,17 @@ import ./mill { Frame, Inspection, Shaft }
 import ./odds { Scenario, chance_that }
 import ./settlement { settle }
 
-// All that one insurer knows.
-pub data View { market: Market, seat: Seat, inspections: List<Inspection> }
+// All that one insurer knows. package.stet lets only the game make one, and no other module can
+// change one, so an insurer's seat can't be paired with another's inspections.
+pub type View {
+  pub readonly market: Market,
+  pub readonly seat: Seat,
+  pub readonly inspections: List<Inspection>,
+}
+
+pub fn View.new(take market: Market, seat: Seat, take inspections: List<Inspection>) -> View {
+  View { market, seat, inspections }
+}
 
 // `caution` is how much an insurer dislikes swings, and `markup` multiplies its costs into prices.
 data Temperament { caution: F64, markup: F64 }
@@ -82,6 +91,10 @@ pub fn View.book_with(self, request: Request, seller: Seat) -> Book {
 }
 
 pub fn View.quote(self, request: Request) -> Quote? uses nothing {
+  claim if result is some(quote) {
+    quote.seat == @seat and 1 <= quote.premium <= request.layer.to - request.layer.from
+  }
+
   cost = @cost_of_change(request.shaft, @book_with(request, @seat))
 
   // A layer that no bill reaches today isn't free, since its buyer may take on more tomorrow.
@@ -104,6 +117,8 @@ pub fn View.choose(self, request: Request, quotes: [Quote]) -> Quote? uses nothi
 // Returns the layer that this insurer most wants to be rid of: the one that costs it most, beyond
 // what a seller would ask who had inspected nothing. It doesn't ask for the same layer twice.
 pub fn View.worst_risk(self) -> Request? uses nothing {
+  claim if result is some(request) { may_ask(self, request) }
+
   sellers = @market.standing()
     .filter(seat => seat != @seat)
     .map(seat => View { market: @market, seat, inspections: [] })
@@ -125,7 +140,16 @@ pub fn View.worst_risk(self) -> Request? uses nothing {
   worst
 }
 
+// An insurer asks for itself, for a layer that the market allows and that it hasn't asked for yet.
+pub spec fn may_ask(view: View, request: Request) -> Bool {
+  request.buyer == view.seat
+    and view.market.refusal(request) is none
+    and not view.market.requests.has(request)
+}
+
 fn View.possible_requests(self) -> List<Request> {
+  claim every request in result { may_ask(self, request) }
+
   var requests = List<Request>()
   for shaft in Shaft.all {
     top = @market.book(shaft).value()
