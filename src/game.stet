@@ -42,6 +42,10 @@ pub fn Game.running_shafts(self) -> List<Shaft> { Shaft.all.filter(shaft => Int(
 
 // A different insurer goes first each day, and wins any tie.
 pub fn Game.turn_order(self) -> List<Seat> {
+  claim every seat in seats {
+    result.count(each => each == seat) == if @market.is_ruined[seat] { 0 } else { 1 }
+  }
+
   @market.standing().sorted_by(seat => (seat - @day).floor_mod(seat_count))
 }
 

@@ -39,6 +39,14 @@ test "you can buy a layer and sell one, and each premium changes hands" with sce
   expect printed.contains("hums all shift.\n\n=== Tuesday: shift 2 of 6 ===\nCash: You £775,")
 }
 
+test "you get three calls for quotes a day, even if you take none of them" with scenarios {
+  printed = transcript("--seed 3", "pass\n" + "A 0 50\npass\n".repeat(4) + "pass\n".repeat(9))
+  monday = printed.cut_text("=== Tuesday").0.lines()
+  turns = monday.filter_map(line => line.strip_prefix("Your turn to buy cover, with "))
+  expect turns.map(rest => rest.cut_text(" for quotes left").0) == ["3 calls", "2 calls", "1 call"]
+  expect monday.count(line => line == "You keep the risk.") == 3
+}
+
 test "looking things up shows only your own inspections, and doesn't use up a turn" with scenarios {
   printed = transcript("--seed 3", "help\ncontracts\nclerk\nA 500 800\nh\ncontracts\nmill\n")
   expect printed.contains("THE WEEK") and printed.contains("No cover is in force.")

@@ -62,12 +62,20 @@ fn Session.ask<T: Owned>(edit self, question: Str, understand: fn([Text]) -> T f
 }
 
 fn Session.play_day(edit self) {
+  // You have one turn a day to buy cover.
+  claim if succeeds {
+    Session.seek_cover.calls.size <= 1 and Game.work_shift.calls.size == 1
+  }
+
   say([
     "=== {days[@game.day]}: shift {@game.day + 1} of {days.size} ===",
     screens.cash(@game.market),
   ])
   for shaft in @game.running_shafts() { @bid_for_frames(shaft) }
-  for seat in @game.turn_order() {
+  turns = @game.turn_order()
+  for at, seat in turns {
+    invariant Session.seek_cover.calls.size == turns[..at].count(each => each == you)
+
     if seat == you { @seek_cover() } else { @offer_cover(seat) }
   }
 
@@ -136,6 +144,8 @@ fn Session.offer_cover(edit self, buyer: Seat) {
 }
 
 fn Session.seek_cover(edit self) {
+  claim Game.call_for_quotes.calls.size <= 3
+
   // Once a call has come to nothing, the clerk would only suggest much the same layer again.
   var is_clerk_hopeful = true
   for used in 0..calls_per_day {
