@@ -22,6 +22,8 @@ fn amount(word: Str) -> Pounds? {
 
 // A premium is never more than the risk could pay.
 fn premium(word: Str, limit: Pounds, risk: Str) -> Pounds {
+  claim if succeeds { 1 <= result <= limit }
+
   if amount(word) is some(pounds) and 1 <= pounds <= limit { return pounds }
   fail Mistake { message: "A premium for {risk} is a whole number of pounds, from 1 to {limit}." }
 }

@@ -36,3 +36,14 @@ test "only an insurer who quoted can be chosen" {
   expect seller(words_of(each("s", "Strutt")), quotes) == quotes[1]
   expect seller(words_of("murray"), quotes) fails Mistake { .. }
 }
+
+test "a price for cover is from a pound up to the layer's limit" {
+  wanted = Request { buyer: 1, shaft: :a, layer: Layer { from: 100, to: 300 } }
+  expect (price(["1"], wanted), price(["£200"], wanted)) == (1, 200)
+  expect price(words_of(each("0", "201", "-", "1 0")), wanted) fails Mistake { .. }
+}
+
+test "each bid is limited by its own frame's value" {
+  expect bids(["-", "200"], empty_market(), [a1, a2]) == [(a1, none), (a2, 200)]
+  expect bids(["-", "201"], empty_market(), [a1, a2]) fails Mistake { .. }
+}

@@ -97,3 +97,22 @@ test "the game ends after six shifts, or when you're ruined or all your opponent
   for seat in ruined { ruin(edit market, seat) }
   expect Game { ..Game(1), market, day }.is_over() == is_over
 }
+
+test "a tied bid goes to whoever is earlier in the day's turn" {
+  frame = Frame { shaft: :a, place: 0 }
+  (day, wins_tie): (Size, Bool) = each((0, true), (1, false))
+  var game = Game { ..Game(1), day }
+  lowest = try seats[1..].filter_map(seat => game.view(seat).bid(frame)?.premium).min()
+  expect (game.hold_tenders([(frame, lowest)])[0].winner?.seat == you) == wins_tie
+}
+
+test "everyone starts with £600, and frames are worth £100 to £300 in steps of £50" {
+  var values = Set<Pounds>()
+  for seed in 0..20 {
+    market = Game(seed).market
+    expect market.cash == [600; 4]
+    for book in market.books { values.extend(book.frames.map(listing => listing.value)) }
+  }
+
+  expect values.keys().sorted() == [100, 150, 200, 250, 300]
+}

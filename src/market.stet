@@ -44,6 +44,12 @@ pub spec fn is_wound_up(market: Market) -> Bool {
 
 // The richest of the insurers that aren't ruined.
 pub fn Market.leaders(self) -> List<Seat> {
+  claim every seat in seats {
+    result.has(seat)
+      == (not @is_ruined[seat]
+        and every other in seats { @is_ruined[other] or @cash[other] <= @cash[seat] })
+  }
+
   standing = @standing()
   standing.filter(seat => standing.all(other => @cash[other] <= @cash[seat]))
 }
@@ -51,6 +57,16 @@ pub fn Market.leaders(self) -> List<Seat> {
 // Gives a frame to the lowest bid, or the first of several. The mill won't pay more for a shift's
 // cover than it would lose by a stop, so it may take none.
 pub fn Market.award(edit self, frame: Frame, bids: [Quote]) -> Quote? {
+  spec value = (old @books)[Int(frame.shaft)].frames[frame.place].value
+  claim @books[Int(frame.shaft)].frames[frame.place].policy == result
+  claim if result is some(winner) {
+    bids.has(winner)
+      and winner.premium <= value
+      and every bid in bids { winner.premium <= bid.premium }
+  } else {
+    every bid in bids { bid.premium > value }
+  }
+
   edit listing = @books[Int(frame.shaft)].frames[frame.place]
   listing.policy = bids.filter(bid => bid.premium <= listing.value).min_by(bid => bid.premium)
   listing.policy
@@ -78,6 +94,18 @@ pub fn Market.announce(edit self, request: Request) { @requests.push(request) }
 pub fn Market.sign(edit self, request: Request, quote: Quote) {
   require @refusal(request) is none
   require not @is_ruined[request.buyer] and not @is_ruined[quote.seat]
+
+  // The contract is the one that was agreed, and no money moves until the shift starts.
+  claim @books[Int(request.shaft)].cover.contracts
+    == (old @books)[Int(request.shaft)].cover.contracts + [
+      Contract {
+        buyer: request.buyer,
+        seller: quote.seat,
+        layer: request.layer,
+        premium: quote.premium,
+      },
+    ]
+  claim @cash == old @cash
 
   @books[Int(request.shaft)].cover.add(request.at(quote))
 }

@@ -1,4 +1,4 @@
-import ./fixtures { empty_market, first_jams, first_snaps, insure }
+import ./fixtures { empty_market, first_jams, first_snaps, insure, ruin }
 
 fn on_shaft_a(buyer: Seat, from: Pounds, to: Pounds) -> Request {
   Request { buyer, shaft: :a, layer: Layer { from, to } }
@@ -85,4 +85,17 @@ test "the mill's premiums come first, and a buyer may spend its last pound on co
   market.sign(on_shaft_a(3, 0, 50), Quote { seat: 2, premium: 7 })
   expect market.pay_premiums().map(((shaft, contract)) => (shaft, contract.premium)) == [(:a, 1)]
   expect market.cash == [0, 1210, 607, 593]
+}
+
+test "either end of a layer can be off step, and its buyer needn't insure a frame" {
+  expect empty_market().refusal(on_shaft_a(0, 0, 50)) is none
+  expect empty_market().refusal(each(on_shaft_a(0, 25, 50), on_shaft_a(0, 0, 25))) == :off_step
+}
+
+test "a ruined insurer doesn't share the win with one that has no cash left" {
+  var market = empty_market()
+  for seat in [Seat(0), 1, 3] { ruin(edit market, seat) }
+  insure(edit market, :b, [2, 2, 2])
+  _ = market.pay_for(:b, first_jams)
+  expect market.cash == [0, 0, 0, 0] and market.leaders() == [2]
 }
