@@ -1,4 +1,108 @@
-import ./fixtures { empty_market, first_jams, first_snaps, insure }
+// The chances and averages in these tables were worked out separately, from the rules in help.txt.
+import ./cover { Layer }
+import ./fixtures { empty_market, first_jams, first_snaps, insure, quiet, ruin }
+import ./insurers { Pounds, Seat }
+import ./mill { Inspection }
+
+fn on_shaft_a(buyer: Seat, from: Pounds, to: Pounds) -> Request {
+  Request { buyer, shaft: :a, layer: Layer { from, to } }
+}
+
+// You insure A1 and A2, and have bought one layer and sold another. Strutt is down to £100.
+fn busy_market() -> Market {
+  var market = empty_market()
+  insure(edit market, :a, [you, you, 1])
+  market.sign(on_shaft_a(you, 100, 200), Quote { seat: 2, premium: 30 })
+  market.sign(on_shaft_a(1, 0, 50), Quote { seat: you, premium: 12 })
+  insure(edit market, :c, [3])
+  for _ in 0..5 { _ = market.pay_for(:c, first_snaps) }
+  _ = market.pay_for(:c, quiet)
+  market
+}
+
+fn your_view() -> View {
+  seen = Inspection { frame: Frame { shaft: :a, place: 0 }, condition: :rickety }
+  View(busy_market(), you, [seen])
+}
+
+test "a shaft's table shows what you saw, the odds and who insures each frame" {
+  expect frames(your_view(), :a).join("\n") == """
+    Shaft A is worth £1,000. Your clerk puts a jam at 23% a shift.
+      Frame  Value  You saw  Snaps  Stops  Average loss  Insurer
+      A1      £100  rickety    0/0    47%           £47  You £10
+      A2      £200  ?          0/0    31%           £62  You £10
+      A3      £300  ?          0/0    31%           £93  Horrocks £10
+      A4      £400  ?          0/0    31%          £125  -
+    """
+  expect frames(your_view(), :c)[2..].map(row => row.words().get(3)) == ["5/6", "0/6", "0/6", "0/6"]
+}
+
+test "your net premiums count the cover that you sold for you, and what you bought against you" {
+  expect risks(your_view(), [:a, :b]).join("\n") == """
+      Shaft  Net premiums  Average loss  Worst loss  Your cover
+      A                £2           £93        £250  £100-£200
+      B                £0            £0          £0
+    """
+}
+
+test "a rival's request shows your losses with and without it" {
+  expect rival_request(your_view(), on_shaft_a(1, 50, 150)).join("\n") == """
+    Horrocks wants cover for £50-£150 of its bills from shaft A.
+    If you sell it, your average loss there goes from £93 to £121 a shift,
+    and your worst from £250 to £350.
+    """
+}
+
+test "your quotes show what you'd still lose with each seller, even one that's short of cash" {
+  quotes = [Quote { seat: 2, premium: 45 }, Quote { seat: 3, premium: 40 }]
+  expect your_quotes(your_view(), on_shaft_a(you, 200, 350), quotes).join("\n") == """
+    Quotes for £200-£350 of your bills from shaft A:
+      Seller    Its cash  Premium  Your average loss  Your worst
+      Murray        £600      £45                £56        £100
+      Strutt        £100      £40                £67        £150
+      (nobody)                                   £93        £250
+    """
+}
+
+test "every bid and quote is opened, and so is the lack of any" {
+  (low, middle, high) =
+    (Quote { seat: 2, premium: 7 }, Quote { seat: 3, premium: 8 }, Quote { seat: you, premium: 9 })
+  expect opened_bids([
+    Tender { frame: Frame { shaft: :b, place: 0 }, bids: [high, low, middle], winner: low },
+    Tender { frame: Frame { shaft: :b, place: 1 }, bids: [high], winner: high },
+    Tender { frame: Frame { shaft: :b, place: 3 }, bids: [] },
+  ]).join("\n") == """
+    The bids are opened.
+      B1  Murray wins at £7  (Strutt £8, You £9)
+      B2  You win at £9
+      B4  Not insured
+    """
+  expect opened_quotes([high, low]) == "Quotes: You £9, Murray £7"
+  expect opened_quotes([]) == "Nobody will touch it."
+}
+
+test "the contracts are listed oldest first" {
+  expect contracts(busy_market()).join("\n") == """
+    Cover in force:
+      Shaft  Buyer     Layer      Seller  Premium
+      A      You       £100-£200  Murray      £30
+      A      Horrocks  £0-£50     You         £12
+    """
+}
+
+test "the reckoning keeps what the insurers bore apart from what went unpaid" {
+  var market = empty_market()
+  insure(edit market, :b, [2, 2])
+  _ = market.pay_premiums()
+  ruin(edit market, 1)
+  expect reckoning(market).join("\n") == """
+    === The reckoning ===
+    The mill paid £20 in premiums and lost £1,000.
+    Insurers bore £600 of that, and £400 went unpaid.
+    Cash: You £600, Horrocks ruined, Murray £620, Strutt £600
+    Murray wins.
+    """
+}
 
 test "the richest insurers that still stand win" {
   var market = empty_market()
