@@ -1,6 +1,7 @@
 // These tests play the real program on a simulated machine.
 import random
 import server/scenarios { run_command }
+import ./auditor { audit }
 
 fn transcript(arguments: Str, input: Str) -> Text {
   var printed = ""
@@ -116,10 +117,29 @@ const babble = [
   "a 0 9223372036854775800",
 ]
 
-test "a game reaches its reckoning whatever is typed" with scenarios {
+test "a game reaches its reckoning, with figures that add up, whatever is typed" with scenarios {
   set_time_limit(300s)
   seed = each(0..6)
   var luck = random.new(seed)
   lines = List.filled_by(2000, _ => babble[luck.below(babble.size)])
-  expect transcript("--seed {seed}", lines.join("\n")).contains("=== The reckoning ===")
+  printed = transcript("--seed {seed}", lines.join("\n"))
+  expect printed.contains("=== The reckoning ===")
+  audit(printed)
+}
+
+// If a change to the opponents moves one of these events, find another seed that has it.
+test "the figures add up in games with the rarer events" with scenarios {
+  set_time_limit(300s)
+  (answer, seed, event) = each(
+    ("clerk", 2, "...and round those"),
+    ("clerk", 17, "You are RUINED"),
+    ("clerk", 37, "so that cover lapses"),
+    ("clerk", 130, "nobody wins"),
+    ("clerk", 281, "share the win"),
+    ("pass", 51, "Horrocks ruined, Murray ruined, Strutt ruined"),
+    ("pass", 60, "not insured"),
+  )
+  printed = transcript("--seed {seed}", "{answer}\n".repeat(100))
+  expect printed.contains(event)
+  audit(printed)
 }

@@ -1,0 +1,251 @@
+// An auditor who reads what a game printed, keeps books of its own and checks the game's figures
+// against them. It uses none of the game's code, so that the two can't share a mistake.
+
+const insurers = ["You", "Horrocks", "Murray", "Strutt"]
+
+data Frame { value: Int, insurer: Text? = none, premium: Int = 0 }
+
+data Deal { shaft: Text, buyer: Text, layer: Text, seller: Text = "", premium: Int = 0 }
+
+// A line of a printed journey. It has a layer if it's a bill under a contract.
+data Leg { from: Text, to: Text, amount: Int, layer: Text? }
+
+type Ledger {
+  day: Int = 0,
+  cash: Map<Text, Int> = Map.of(insurers, name => (copy name, 600)),  // The ruined have no entry.
+  frames: Map<Text, Frame> = Map(),
+  deals: List<Deal> = [],
+  asked: Deal? = none,
+  turns: List<Text> = [],     // Whoever has had a turn to buy cover today, once for each call.
+  lapses: List<Text> = [],    // The lapses that the game has yet to announce.
+  shafts: List<Text> = [],    // The shafts that have run in this shift, in order.
+  stopped: List<Frame> = [],  // The frames and the journey of the latest breakdown.
+  legs: List<Leg> = [],
+  defaulters: Set<Text> = Set(),
+  premiums: Int = 0,
+  borne: Int = 0,
+  unpaid: Int = 0,
+}
+
+pub fn audit(printed: Str) {
+  var ledger = Ledger {}
+  for line in printed.lines() {
+    // This keeps the words and the amounts, without their punctuation.
+    words = line.replace(",", "").words().map(word => copy word.trim_chars(ascii_set(".:")))
+    ledger.read_trading(words)
+    ledger.read_shift(line, words)
+    ledger.read_totals(words)
+  }
+
+  expect printed.contains("=== The reckoning ===")
+}
+
+fn pounds(word: Str) -> Int { word.replace("£", "").to_int() else panic("not an amount") }
+
+fn ends_of(layer: Str) -> (Int, Int) {
+  (from, some(to)) = layer.cut('-') else panic("not a layer")
+  (pounds(from), pounds(to))
+}
+
+fn Ledger.pay(edit self, name: Str, amount: Int) {
+  edit purse = @cash.get(name) else panic("money moved for a ruined insurer")
+  purse += amount
+  expect purse >= 0
+}
+
+fn Ledger.read_trading(edit self, words: [Text]) {
+  match words {
+    [label, value, _, snaps, ..] if label.size == 2 and snaps.has('/') => {
+      expect @frames.get_or_insert(label, Frame { value: pounds(value) }).value == pounds(value)
+    }
+    [label, winner, "win" | "wins", "at", premium, ..] => {
+      edit frame = @frames.get(label) else panic("the frame wasn't shown")
+      expect frame.insurer is none and 1 <= pounds(premium) <= frame.value
+      frame = Frame { ..frame, insurer: winner, premium: pounds(premium) }
+    }
+    [buyer, "wants", "cover", "for", layer, .., shaft] => {
+      @asked = Deal { shaft, buyer, layer }
+      @turns.push(buyer)
+    }
+    ["Your", "turn", ..] => @turns.push("You")
+    ["Quotes", "for", layer, .., shaft] => @asked = Deal { shaft, buyer: "You", layer }
+    [buyer, "sign" | "signs", "with", seller, "at", premium, ..] => {
+      asked = @asked.take() else panic("nobody asked for cover")
+      (from, to) = ends_of(asked.layer)
+      expect asked.buyer == buyer and 1 <= pounds(premium) <= to - from
+      @deals.push(Deal { ..asked, seller: seller.replace("you", "You"), premium: pounds(premium) })
+    }
+    [shaft, net, _, _, ..] if shaft is "A" | "B" | "C" and net.contains("£") => {
+      if words[2].contains("£") { expect pounds(net) == @your_net_premiums(shaft) }
+    }
+    else => {}
+  }
+}
+
+fn Ledger.your_net_premiums(self, shaft: Str) -> Int {
+  policies = @frames.filter_map((label, frame) => {
+    if label.starts_with(shaft) and frame.insurer == "You" { frame.premium } else { none }
+  })
+
+  deals = @deals.filter(deal => deal.shaft == shaft)
+  policies.sum()
+    + deals.filter(deal => deal.seller == "You").sum(deal => deal.premium)
+    - deals.filter(deal => deal.buyer == "You").sum(deal => deal.premium)
+}
+
+fn Ledger.read_shift(edit self, line: Str, words: [Text]) {
+  match words {
+    ["The", "bell", "rings", ..] => {
+      @check_turns()
+      @pay_premiums()
+    }
+    [.., "cover", "lapses"] => expect @lapses.remove(0) == line
+    ["Shaft", shaft, "hums", ..] => @shafts.push(shaft)
+    ["SNAP!", ..] => {
+      shaft = words[(words.find("Shaft") else panic("no shaft is named")) + 1]
+      @shafts.push(shaft)
+      @legs = []
+      @stopped = @frames.filter_map((label, frame) => {
+        if words.has(label) or (words.has("JAMS") and label.starts_with(shaft)) {
+          frame
+        } else {
+          none
+        }
+      })
+    }
+    ["The", "mill", "loses", loss, ..] => expect pounds(loss) == @stopped.sum(frame => frame.value)
+    [from, "->", to, amount, reason, detail, ..] => {
+      if reason == "sent" { @defaulters.add(from) }
+      @legs.push(Leg {
+        from,
+        to,
+        amount: pounds(amount),
+        layer: if reason == "layer" { detail } else { none },
+      })
+    }
+    ["and", "round", "those", length, "steps", repeats, ..] => {
+      lap = copy @legs.last_items(pounds(length))
+      for _ in 0..pounds(repeats) { @legs.extend(lap) }
+    }
+    ["At", "rest", ..] => {
+      @check_journey()
+      expect words[2..].join(" ") == @settle()
+    }
+    [name, "is" | "are", "RUINED", ..] => @wind_up(name)
+    else => {}
+  }
+}
+
+fn Ledger.check_turns(edit self) {
+  var allowed = List<Text>()
+  for step in 0..4 {
+    name = insurers[(@day - 1 + step) % 4]
+    allowed.grow_by(
+      min(@turns.count(each => each == name), if name == "You" { 3 } else { 1 }),
+      name,
+    )
+  }
+
+  expect @turns == allowed and @turns.has("You") and @turns.all(name => @cash.has(name))
+  @turns = []
+}
+
+fn Ledger.pay_premiums(edit self) {
+  for frame in @frames.values() {
+    @pay(frame.insurer else continue, frame.premium)
+    @premiums += frame.premium
+  }
+
+  for deal in replace(edit @deals, []).sorted_by(deal => deal.shaft) {
+    if @cash.get(deal.buyer) is some(purse) and purse < deal.premium {
+      (from, to) = ends_of(deal.layer)
+      @lapses.push(
+        "{deal.buyer} can't pay for £{from.with_commas()}-£{to.with_commas()} of shaft {deal.shaft}, so that cover lapses."
+      )
+    } else {
+      @pay(deal.buyer, -deal.premium)
+      @pay(deal.seller, deal.premium)
+      @deals.push(deal)
+    }
+  }
+}
+
+fn Ledger.total_of(self, counts: fn(Leg) -> Bool) -> Int {
+  @legs.filter(counts).sum(leg => leg.amount)
+}
+
+// The mill bills each insurer for its own frames, and each contract takes exactly its layer.
+fn Ledger.check_journey(self) {
+  for name in insurers {
+    expect @total_of(leg => leg.from == "Mill" and leg.to == name)
+      == @stopped.filter(frame => frame.insurer == name).sum(frame => frame.value)
+  }
+
+  var under_contracts = 0
+  for deal in @deals.filter(deal => deal.shaft == @shafts.last()) {
+    billed =
+      @total_of(leg => leg.to == deal.buyer and (leg.from == "Mill" or leg.layer is not none))
+    taken =
+      @total_of(leg => leg.from == deal.buyer and leg.to == deal.seller and leg.layer == deal.layer)
+    (from, to) = ends_of(deal.layer)
+    expect taken == billed.clamp(from, to) - from
+    under_contracts += taken
+  }
+
+  expect under_contracts == @total_of(leg => leg.layer is not none)
+}
+
+// Takes from each insurer what the journey left with it, and returns the sum that should be shown.
+fn Ledger.settle(edit self) -> Text {
+  var parts = List<Text>()
+  for name in insurers {
+    held = @total_of(leg => leg.to == name) - @total_of(leg => leg.from == name)
+    expect held >= 0
+    if held == 0 { continue }
+    @pay(name, -held)
+    @borne += held
+    parts.push("{name} £{held}")
+  }
+
+  expect @defaulters.all(name => @cash.get(name) == 0)
+  unpaid = @total_of(leg => leg.to == "Mill")
+  @unpaid += unpaid
+  if unpaid > 0 { parts.push("unpaid £{unpaid}") }
+  "{parts.join(" + ")} = £{@stopped.sum(frame => frame.value)}"
+}
+
+fn Ledger.wind_up(edit self, name: Str) {
+  expect @defaulters.has(name)
+  @defaulters.retain(other => other != name)
+  @cash.retain((other, _) => other != name)
+  @deals.retain(deal => deal.buyer != name and deal.seller != name)
+  for _, edit frame in @frames {
+    if frame.insurer == name { frame.insurer = none }
+  }
+}
+
+fn Ledger.read_totals(edit self, words: [Text]) {
+  match words {
+    ["===", heading, ..] => {
+      expect @defaulters.is_empty() and @lapses.is_empty()
+      expect @shafts.join("") == "ABC".first_bytes(@day)
+      expect (heading == "The") == (@day == 6 or not @cash.has("You") or @cash.size == 1)
+      @shafts = []
+      @day += 1
+    }
+    ["Cash", ..] => {
+      purses =
+        insurers.map(name => "{name} " + (@cash.get(name).map(purse => "£{purse}") else "ruined"))
+      expect words[1..].join(" ") == purses.join(" ")
+    }
+    ["The", "mill", "paid", paid, .., lost] =>
+      expect (pounds(paid), pounds(lost)) == (@premiums, @borne + @unpaid)
+    ["Insurers", "bore", borne, .., unpaid, "went", "unpaid"] =>
+      expect (pounds(borne), pounds(unpaid)) == (@borne, @unpaid)
+    [_, "wins" | "win!"] | [.., "nobody", "wins"] | [.., "share", "the", "win"] => {
+      most = @cash.values().max()
+      expect insurers.all(name => words.has(name) == (@cash.has(name) and @cash.get(name) == most))
+    }
+    else => {}
+  }
+}
