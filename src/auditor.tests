@@ -16,6 +16,8 @@ type Ledger {
   frames: Map<Text, Frame> = Map(),
   deals: List<Deal> = [],
   asked: Deal? = none,
+  quotes: Text? = none,       // The quotes that have been opened for that call.
+  offered: List<Text> = [],   // The frames that were put up for bids this morning.
   turns: List<Text> = [],     // Whoever has had a turn to buy cover today, once for each call.
   lapses: List<Text> = [],    // The lapses that the game has yet to announce.
   shafts: List<Text> = [],    // The shafts that have run in this shift, in order.
@@ -58,6 +60,11 @@ fn Ledger.read_trading(edit self, words: [Text]) {
     [label, value, _, snaps, ..] if label.size == 2 and snaps.has('/') => {
       expect @frames.get_or_insert(label, Frame { value: pounds(value) }).value == pounds(value)
     }
+    ["The", "mill", "invites", ..] => {
+      labels = words.filter(word => word.size == 2 and word[1].is_digit())
+      expect not labels.is_empty()
+      @offered.append(labels)
+    }
     [label, winner, "win" | "wins", "at", premium, ..] => {
       edit frame = @frames.get(label) else panic("the frame wasn't shown")
       expect frame.insurer is none and 1 <= pounds(premium) <= frame.value
@@ -68,12 +75,23 @@ fn Ledger.read_trading(edit self, words: [Text]) {
       @turns.push(buyer)
     }
     ["Your", "turn", ..] => @turns.push("You")
-    ["Quotes", "for", layer, .., shaft] => @asked = Deal { shaft, buyer: "You", layer }
+    ["Quotes", "for", layer, .., shaft] => {
+      @asked = Deal { shaft, buyer: "You", layer }
+      @quotes = ""
+    }
+    ["Quotes", ..] | ["Nobody", "will", "touch", "it"] => @quotes = words.join(" ") + " "
+    ["Horrocks" | "Murray" | "Strutt", purse, premium, _, _] if purse.starts_with("£") => {
+      expect @cash.get(words[0]) == pounds(purse)
+      @quotes = (@quotes else panic("no call was made")) + "{words[0]} {premium} "
+    }
+    [_, "keep" | "keeps", "the", "risk"] => expect @quotes.take() is not none
     [buyer, "sign" | "signs", "with", seller, "at", premium, ..] => {
       asked = @asked.take() else panic("nobody asked for cover")
       (from, to) = ends_of(asked.layer)
       expect asked.buyer == buyer and 1 <= pounds(premium) <= to - from
-      @deals.push(Deal { ..asked, seller: seller.replace("you", "You"), premium: pounds(premium) })
+      deal = Deal { ..asked, seller: seller.replace("you", "You"), premium: pounds(premium) }
+      expect @quotes.take() is some(opened) and opened.contains("{deal.seller} {premium} ")
+      @deals.push(deal)
     }
     [shaft, net, _, _, ..] if shaft is "A" | "B" | "C" and net.contains("£") => {
       if words[2].contains("£") { expect pounds(net) == @your_net_premiums(shaft) }
@@ -96,6 +114,7 @@ fn Ledger.your_net_premiums(self, shaft: Str) -> Int {
 fn Ledger.read_shift(edit self, line: Str, words: [Text]) {
   match words {
     ["The", "bell", "rings", ..] => {
+      @check_tenders()
       @check_turns()
       @pay_premiums()
     }
@@ -134,6 +153,15 @@ fn Ledger.read_shift(edit self, line: Str, words: [Text]) {
     [name, "is" | "are", "RUINED", ..] => @wind_up(name)
     else => {}
   }
+}
+
+// No frame runs without an insurer unless it was put up for bids that morning.
+fn Ledger.check_tenders(edit self) {
+  for label, frame in @frames {
+    if Int(label[0] - 'A') < @day { expect frame.insurer is not none or @offered.has(label) }
+  }
+
+  @offered = []
 }
 
 fn Ledger.check_turns(edit self) {

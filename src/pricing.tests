@@ -48,3 +48,11 @@ test "a buyer turns down dear cover, and cheap cover from a seller with no cash"
   expect buyer.choose(request, quotes) == quotes[1]
   expect buyer.choose(request, [Quote { seat: 3, premium: 250 }]) is none
 }
+
+test "an insurer doesn't ask for the same layer twice" {
+  var market = empty_market()
+  insure(edit market, :b, [1, 1])
+  first = try view_of(market, 1, b1, :rickety).worst_risk()
+  market.announce(first)
+  expect view_of(market, 1, b1, :rickety).worst_risk() is some(second) and second != first
+}

@@ -1,6 +1,6 @@
 import ./cover { Cover }
 import ./fixtures { Deal, Small, amounts, cover_of, first_jams, tangle_of }
-import ./insurers { Amounts, seat_count }
+import ./insurers { Amounts, Pounds, Seat, seat_count }
 import ./settlement { Bill, settle }
 
 fn jam(bill: Bill, cover: Cover, cash: Amounts) -> Run {
@@ -72,4 +72,32 @@ test "a reader who adds up the printed journey finds where the bill came to rest
   for seat in seats {
     expect (holds.get(name(seat)) else 0) == run.settled.borne[seat]
   }
+}
+
+test "defaults are told newest contract first, as the money went back" {
+  cover = cover_of([(0, 1, 0, 300), (1, 2, 0, 300)])
+  run = jam(Bill { claims: [300, 0, 0, 0] }, cover, [600, 50, 100, 600])
+  expect failures(run).map(leg => "{leg.from} {leg.to} {leg.amount}")
+    == ["Murray Horrocks 200", "Horrocks You 150"]
+}
+
+test "it names whoever bought back their own disaster" {
+  (first, second, top, line): (Seat, Seat, Pounds, Str) = each(
+    (0, 2, 100, "You bought back your own disaster."),
+    (1, 2, 100, "Horrocks bought back its own disaster."),
+    (1, 2, 200, "Horrocks and Murray bought back their own disaster."),
+  )
+  var claims: Amounts = [0; seat_count]
+  claims[first] = 100
+  cover = cover_of([(first, second, 0, top), (second, first, 0, 50)])
+  expect of_run(jam(Bill { claims }, cover, [600; seat_count])).last() == line
+}
+
+test "a lap is folded once it has come three times" {
+  lap: List<Leg> = [
+    Leg { from: "a", to: "b", amount: 1, reason: "" },
+    Leg { from: "b", to: "a", amount: 1, reason: "" },
+  ]
+  expect folded(lap + lap).size == 4
+  expect folded(lap + lap + lap)[2..] == ["  ...and round those 2 steps 2 more times"]
 }
