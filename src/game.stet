@@ -14,6 +14,7 @@ pub const days = ["Monday", "Tuesday", "Wednesday", "Thursday", "Friday", "Satur
 
 pub type Game { pub readonly market: Market, pub readonly day: Size = 0, secrets: Secrets }
   claim @day <= days.size
+  // Whoever is ruined is wound up before that shift ends, and never does business again.
   claim is_wound_up(@market)
 
 pub fn Game.new(seed: Int) -> Game {
@@ -109,7 +110,6 @@ pub fn Game.hold_tenders(edit self, your_bids: [(Frame, Pounds?)]) -> List<Tende
   })
 
   for edit tender in tenders {
-    invariant is_wound_up(@market)
     invariant every each in tenders {
       every bid in each.bids { not @market.is_ruined[bid.seat] }
     }
@@ -168,6 +168,7 @@ pub fn Game.work_shift(edit self) -> Shift {
   prove every seat in 0..seat_count {
     if @market.is_ruined[seat] { @market.cash[seat] == 0 }
   } by {
+    // It has no business on any shaft, so no premium reaches it.
     book.the_absent_earn_nothing(@market.books[0], seat)
     book.the_absent_earn_nothing(@market.books[1], seat)
     book.the_absent_earn_nothing(@market.books[2], seat)
@@ -177,12 +178,6 @@ pub fn Game.work_shift(edit self) -> Shift {
   for shaft in @running_shafts() {
     invariant every seat in 0..seat_count {
       if @market.is_ruined[seat] { @market.cash[seat] == 0 }
-    }
-
-    invariant every seat in 0..seat_count {
-      if (old @market).is_ruined[seat] {
-        @market.is_ruined[seat] and every book in @market.books { is_absent(book, seat) }
-      }
     }
 
     outcome = @secrets.spin(shaft)

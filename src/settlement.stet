@@ -2,7 +2,7 @@
 //
 // An insurer collects on its own cover, and then pays the mill first and its contracts oldest
 // first. What it can't pay under a contract goes back to the buyer, who may fall short in turn.
-import ./cover { Cover, Payout, as_buyer, as_seller }
+import ./cover { Cover, Payout, as_buyer, as_seller, part_between }
 import ./insurers { Amounts, Pounds, Seat, seat_count }
 import ./journey { Journey, follow }
 
@@ -52,7 +52,9 @@ pub fn settle(bill: Bill, cover: Cover, cash: Amounts) -> Settlement {
   claim result.journey == follow(bill.claims, cover)
   claim result.journey.owed.size == cover.contracts.size
   claim every position, contract in cover.contracts {
+    billed = bill.claims[contract.buyer] + as_seller(result.journey.owed, contract.buyer)
     result.journey.owed[position].contract == contract
+      and result.journey.owed[position].amount == part_between(contract.layer, billed)
   }
 
   claim every position, payout in result.paid {
