@@ -125,6 +125,7 @@ pub fn Game.call_for_quotes(edit self, request: Request, yours: Pounds?) -> List
 
   // Each opponent quotes from its own view, to which only the request has been added.
   claim @market.requests == old @market.requests + [request]
+  claim @market.books == old @market.books and @market.cash == old @market.cash
   claim every quote in result {
     quote.seat == you or @view(quote.seat).quote(request) == quote
   }

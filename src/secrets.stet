@@ -39,6 +39,8 @@ pub spec fn have_same_inspections(one: Secrets, other: Secrets, seat: Seat) -> B
 
 // Runs a shaft for one shift.
 pub fn Secrets.spin(edit self, shaft: Shaft) -> Outcome {
+  claim @conditions == old @conditions and @inspections == old @inspections
+
   var outcome = Outcome { snapped: [false; frames_per_shaft] }
   for place, condition in @conditions[Int(shaft)] {
     if @luck.below(100) < condition.snap_percent {

@@ -18,3 +18,16 @@ test "threads snap and shafts jam as often as the tables say" {
   expect (outcomes.count(outcome => outcome.is_jammed) - 7824).abs() < 150
   expect outcomes.all(outcome => outcome.snapped.has(true) or not outcome.is_jammed)
 }
+
+test "conditions are dealt as often as the table says, and each insurer looks where it likes" {
+  mills = List.filled_by(2000, seed => Secrets(random.new(seed)))
+  for (condition, expected) in [(Condition.sound, 1000), (:worn, 600), (:rickety, 400)] {
+    expect (mills.count(mill => mill.conditions[1][2] == condition) - expected).abs() < 80
+  }
+
+  // By chance alone, an opponent has seen the same frame of a shaft as you one time in four.
+  for seat in 1..seat_count {
+    shared = mills.count(mill => mill.inspected_by(seat)[0] == mill.inspected_by(0)[0])
+    expect (shared - 500).abs() < 80
+  }
+}
