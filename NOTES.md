@@ -21,6 +21,7 @@ SPEC.md is a short brief. These are the answers that the game takes for now.
 5. Nobody profits from a breakdown or pays more than they have, and nobody leaves a bill unpaid
    while they still have cash.
 6. Trading never makes or destroys money.
+7. Whoever leaves a bill unpaid is ruined, and does no more business after that shift.
 
 ## Other rules
 src/help.txt gives the main rules of play. This is the fine print.

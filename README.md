@@ -38,27 +38,57 @@ cover, ask yourself what it has seen.
 
 ## What's proved
 
-- For every breakdown, the cash that the insurers lose plus the unpaid remainder is exactly the value
-  of the frames that stopped.
+Each point says where its proof stops. They all cover the calls that finish.
+
+**Breakdowns**
+- The cash that the insurers lose plus the unpaid remainder is exactly the value of the frames that
+  stopped.
+- Each insurer is billed for the stopped frames that it insures. Each contract on that shaft owes
+  exactly its layer of its buyer's bills, and every bill comes to rest.
 - No contract pays above its limit for a breakdown, even when cover runs in a circle.
-- Each contract owes exactly its layer of its buyer's bills, and every bill comes to rest.
 - Nobody profits from a breakdown or pays more than they have. Nobody leaves the mill or a buyer
   short while they still have cash.
-- The insurers' total cash changes only by the mill's premiums and the losses that they pay.
-- Two games with the same public record, in which an insurer has made the same inspections, get the
-  same bids, quotes, requests and choices of seller from it. That the game asks the right insurer for
-  each decision is only tested.
+- These are about settling one shaft. That a shift settles each turning shaft once is only tested.
 
-These cover the calls that finish. That the game doesn't crash is only tested, by whole games of
-sensible and of random answers. Overflow, indexes and the legality of a deal are checked as it runs.
+**Ruin and the end**
+- Whoever leaves the mill or a buyer short is ruined, and a breakdown ruins nobody else.
+- From the end of that shift, a ruined insurer has no cash, policies, contracts or turns.
+- The game counts as over just when six shifts have run, you're ruined or all your opponents are,
+  and its leaders are the richest who still stand. That play stops there and names them is only
+  tested.
+
+**Premiums**
+- The insurers' total cash changes only by the mill's premiums and the losses that they pay.
+- When premiums are paid, each insurer gets those of its policies and the cover that it sold, less
+  those of the cover that it bought. "Net premiums" is that same sum. Which contracts lapse,
+  and so aren't paid, is only tested.
+- An auction goes to a lowest bid, unless every bid is above the frame's value. Ties are only tested.
+- You have at most one turn a day to buy cover, with at most three calls for quotes.
+
+**Secrets**
+- Two games with the same public record, in which an insurer has made the same inspections, get the
+  same bids, quotes, requests and choices of seller from it.
+- Those are the decisions that the game acts on. An opponent's bids, quotes, requests and choices of
+  seller, including a choice to do nothing, are the ones that its own view gives.
+- Your tables of frames, risks and quotes are given your own view. The compiler lets only the
+  `game` module make a view, so the conversation can't put your inspections in an opponent's seat.
+- The proofs take the `market` module to be the public record. That nothing secret is written there
+  rests on reading the code, and that your clerk advises from your view is only tested.
+
+## What's checked as it runs
+
+Overflow, indexes, that a deal is legal and its parties aren't ruined, and that no shift is worked
+after the game is over. A failed check stops the game. That none fails is only tested, by whole games
+of sensible and of random answers.
 
 ## What's only tested
 
 - A circle carries no more than it must, and a failing insurer pays its debts in the right order.
   Both are compared with slow models, on generated tangles of cover.
-- The printed journey adds up to where the bill came to rest.
-- Auctions, who pays each premium, ruin, the winner, the odds, the opponents' judgment and the
-  reading of your answers.
+- What's printed. An auditor that shares no code with the game reads whole games, keeps its own
+  books, and checks the cash, journeys, lapses, ruins, turns and reckoning. The tables' odds and
+  averages are compared with sums that were worked out separately.
+- The luck, the opponents' judgment and the reading of your answers.
 
 ## The code
 
