@@ -93,6 +93,17 @@ test "it names whoever bought back their own disaster" {
   expect of_run(jam(Bill { claims }, cover, [600; seat_count])).last() == line
 }
 
+test "two insurers who only pay for each other's frames haven't bought back their own disaster" {
+  // Murray's own frame fills the layer that it bought, whatever Horrocks passes on.
+  cover = cover_of([(1, 2, 0, 300), (2, 1, 0, 50)])
+  run = jam(Bill { claims: [0, 600, 100, 0] }, cover, [600; seat_count])
+  expect of_run(run)[4..].join("\n") == """
+      Horrocks  ->  Murray    £300  layer £0-£300, at its limit
+      Murray    ->  Horrocks   £50  layer £0-£50, at its limit
+    At rest: Horrocks £350 + Murray £350 = £700
+    """
+}
+
 test "a lap is folded once it has come three times" {
   lap: List<Leg> = [
     Leg { from: "a", to: "b", amount: 1, reason: "" },
