@@ -61,3 +61,49 @@ test "the bill rests where it would if it traveled a pound at a time" (
   expect journey.held == held
   expect journey.owed.map(payout => payout.amount) == owed
 }
+
+// Who takes the nth pound that this insurer is billed?
+fn taker(cover: Cover, buyer: Int, nth: Int) -> Seat? {
+  cover.contracts.first_where(
+    held => held.buyer == buyer and held.layer.from < nth <= held.layer.to
+  )?.seller
+}
+
+// Bills one pound to `first`, and says whether it gets to `goal` before it comes to rest.
+fn gets_to(goal: Seat, first: Int, cover: Cover, edit seen: [Int; seat_count]) -> Bool {
+  var holder = first
+  while holder != goal {
+    seen[holder] += 1
+    holder = taker(cover, holder, seen[holder]) else return false
+  }
+
+  true
+}
+
+test "a bill comes home just when a pound that the insurer passed on gets back to it" (
+  claims: [Small; seat_count],
+  deals: List<Deal>,
+  seat: Seat,
+) {
+  // The insurer waits until all the other bills are at rest, so whatever moves after that is its
+  // own.
+  cover = tangle_of(deals)
+  var seen = [0; seat_count], waiting = 0, has_come_home = false
+  for first, claimed in claims {
+    for _ in 0..claimed {
+      if gets_to(seat, first, cover, edit seen) { waiting += 1 }
+    }
+  }
+
+  for nth in 1..=waiting {
+    seller = taker(cover, seat, nth) else continue
+    if gets_to(seat, seller, cover, edit seen) { has_come_home = true }
+  }
+
+  journey = follow(amounts(claims), cover)
+  expect (journey.homecoming(seat) is not none) == has_come_home
+  if journey.homecoming(seat) is some(at) {
+    expect cover.contracts[journey.hops[at].position].seller == seat
+    expect journey.hops[..at].any(hop => cover.contracts[hop.position].buyer == seat)
+  }
+}
