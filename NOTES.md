@@ -41,6 +41,8 @@ src/help.txt gives the main rules of play. This is the fine print.
 - All of a shaft's snaps in one shift are one breakdown. Shafts are settled in the order A, B, C.
 - An insurer that's short pays the mill first, and then its contracts, oldest first. Its own cover
   still pays on all that it was billed.
+- An insurer has "bought back its own disaster" if passing bills on made its own bills larger. Just
+  paying for the frames of someone who covers it doesn't count.
 - Ruin comes from leaving a bill unpaid, not from having no cash. A ruined insurer's policies and
   contracts last to the end of that shift.
 - The game ends early if you're ruined or all your opponents are. Insurers with equal cash share

@@ -9,6 +9,7 @@ import ./insurers { Amounts, Seat, seat_count }
 pub data Hop { position: Int, amount: Int }
 
 pub data Journey {
+  claims: Amounts,  // What the mill billed each insurer.
   hops: List<Hop>,
   owed: List<Payout>,       // One for each contract, in the cover's order.
   held: [Int; seat_count],  // What each insurer couldn't pass on.
@@ -77,7 +78,7 @@ pub fn follow(claims: Amounts, cover: Cover) -> Journey {
     layers_fit_between(owed, seat, 0, bills[seat])
   }
 
-  Journey { hops, owed, held }
+  Journey { claims, hops, owed, held }
 }
 
 // Any order gives the same totals, but the journey reads best if the lowest layers fill first.
@@ -100,18 +101,31 @@ fn is_behind(payout: Payout, bills: [Int; seat_count]) -> Bool {
   payout.amount < payout.contract.layer.share_of(bills[payout.contract.buyer])
 }
 
-// Finds the first hop that bills this insurer from someone whom its own bills have reached.
+// Finds the first hop that brings back part of what this insurer passed on. That's the first to
+// bill it for more than it would have owed under that contract anyway.
 pub fn Journey.homecoming(self, seat: Seat) -> Int? {
-  var is_reached = [false; seat_count]
-  is_reached[seat] = true
+  var anyway = Map.of(@owed_if_kept_by(seat), payout => (payout.contract, payout.amount))
   for at, hop in @hops {
     contract = @owed[hop.position].contract
-    if not is_reached[contract.buyer] { continue }
-    if contract.seller == seat { return at }
-    is_reached[contract.seller] = true
+    if contract.seller != seat { continue }
+
+    edit left = anyway.get(contract) else panic("nobody sells cover to itself")
+    left -= hop.amount
+    if left < 0 { return at }
   }
 
   none
+}
+
+// What the other buyers' contracts would owe if this insurer passed nothing on.
+fn Journey.owed_if_kept_by(self, seat: Seat) -> List<Payout> {
+  var others = Cover()
+  for payout in @owed {
+    // allow(slow-guard): a shaft has room for only a few dozen contracts.
+    if payout.contract.buyer != seat { others.add(payout.contract) }
+  }
+
+  follow(@claims, others).owed
 }
 
 // How much of the stretch from `low` to `high` lies in a buyer's layers.
