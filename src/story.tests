@@ -81,6 +81,13 @@ test "defaults are told newest contract first, as the money went back" {
     == ["Murray Horrocks 200", "Horrocks You 150"]
 }
 
+test "a default is told before the one that it causes, even if its contract is the older" {
+  cover = cover_of([(1, 2, 0, 300), (0, 1, 0, 300)])
+  run = jam(Bill { claims: [300, 0, 0, 0] }, cover, [600, 50, 100, 600])
+  expect failures(run).map(leg => "{leg.from} {leg.to} {leg.amount}")
+    == ["Murray Horrocks 200", "Horrocks You 150"]
+}
+
 test "it names whoever bought back their own disaster" {
   (first, second, top, line): (Seat, Seat, Pounds, Str) = each(
     (0, 2, 100, "You bought back your own disaster."),
