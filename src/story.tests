@@ -41,7 +41,7 @@ test "a bill that nobody can pay goes back to the mill" {
     """
 }
 
-test "a reader who adds up the printed journey finds where the bill came to rest" (
+test "a reader who follows the printed journey finds each step possible, and where it ends" (
   claims: [Small; seat_count],
   cash: [Small; seat_count],
   uninsured: Small,
@@ -49,10 +49,11 @@ test "a reader who adds up the printed journey finds where the bill came to rest
 ) {
   bill = Bill { claims: amounts(claims), uninsured }
   run = jam(bill, tangle_of(deals), amounts(cash))
-  var moves = List<(Text, Text, Int)>()
+  var moves = List<(Text, Text, Int, Bool)>()
   for line in of_run(run) {
     match line.words().list() {
-      [from, "->", to, amount, ..] => moves.push((from, to, try amount.trim_prefix("£").to_int()))
+      [from, "->", to, amount, reason, ..] =>
+        moves.push((from, to, try amount.trim_prefix("£").to_int(), reason == "sent"))
       ["...and", _, _, length, _, repeats, ..] => {
         lap = copy moves.last_items(try length.to_int())
         for _ in 0..try repeats.to_int() { moves.extend(lap) }
@@ -63,9 +64,13 @@ test "a reader who adds up the printed journey finds where the bill came to rest
 
   var holds = Map<Text, Int>()
   holds["Mill"] = bill.loss()
-  for (from, to, amount) in moves {
+  for (from, to, amount, is_sent_back) in moves {
     holds.get_or_insert(from, 0) -= amount
     holds.get_or_insert(to, 0) += amount
+
+    // Nobody passes on what hasn't reached them, or sends back what they have the cash for.
+    least = if is_sent_back { cash[try seats.find_where(seat => name(seat) == from)] } else { 0 }
+    expect (try holds.get(from)) >= least
   }
 
   expect holds.get("Mill") == run.settled.unpaid
