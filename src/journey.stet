@@ -5,12 +5,12 @@
 import ./cover { Cover, Payout, as_buyer, as_seller, part_between }
 import ./insurers { Amounts, Seat, seat_count }
 
-// Part of the bill passes from buyer to seller, under the contract at this position in the cover.
+// Part of the bill passes between the parties to the contract at this position in the cover.
 pub data Hop { position: Int, amount: Int }
 
 pub data Journey {
-  claims: Amounts,  // What the mill billed each insurer.
-  hops: List<Hop>,
+  claims: Amounts,          // What the mill billed each insurer.
+  hops: List<Hop>,          // From buyers to sellers, in order.
   owed: List<Payout>,       // One for each contract, in the cover's order.
   held: [Int; seat_count],  // What each insurer couldn't pass on.
 }

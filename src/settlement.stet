@@ -4,7 +4,7 @@
 // first. What it can't pay under a contract goes back to the buyer, who may fall short in turn.
 import ./cover { Cover, Payout, as_buyer, as_seller, part_between }
 import ./insurers { Amounts, Pounds, Seat, seat_count }
-import ./journey { Journey, follow }
+import ./journey { Hop, Journey, carried, follow }
 
 // The mill's loss from one breakdown: its claim on each insurer, and the part that nobody insured.
 pub data Bill { claims: Amounts, uninsured: Pounds = 0 }
@@ -13,6 +13,7 @@ pub fn Bill.loss(self) -> Int { @claims.sum() + @uninsured }
 
 pub data Settlement {
   journey: Journey,
+  returns: List<Hop>,               // What went back from sellers to buyers, in order.
   paid: List<Payout>,               // One for each contract, in the cover's order.
   borne: [Int; seat_count],         // What comes out of each insurer's cash.
   unmet_claims: [Int; seat_count],  // What each insurer owes the mill and can't pay.
@@ -63,8 +64,13 @@ pub fn settle(bill: Bill, cover: Cover, cash: Amounts) -> Settlement {
         and result.borne[payout.contract.seller] == cash[payout.contract.seller])
   }
 
+  // The returns add up to just what each contract owed and didn't pay.
+  claim every position, payout in result.paid {
+    payout.amount + carried(result.returns, position) == result.journey.owed[position].amount
+  }
+
   journey = follow(bill.claims, cover)
-  var paid = journey.owed, borne = journey.held
+  var paid = journey.owed, borne = journey.held, returns = List<Hop>()
   while paid.find_last_where(payout => is_unaffordable(payout, borne, cash)) is some(position) {
     decreases paid.sum(payout => max(payout.amount, 0))
     invariant paid.size == journey.owed.size
@@ -89,6 +95,7 @@ pub fn settle(bill: Bill, cover: Cover, cash: Amounts) -> Settlement {
     paid[position].amount -= returned
     borne[contract.seller] -= returned
     borne[contract.buyer] += returned
+    returns.push(Hop { position, amount: returned })
   }
 
   // Whoever still holds too much has nobody left to send it back to but the mill.
@@ -98,7 +105,8 @@ pub fn settle(bill: Bill, cover: Cover, cash: Amounts) -> Settlement {
     borne[seat] -= unmet_claims[seat]
   }
 
-  Settlement { journey, paid, borne, unmet_claims, unpaid: unmet_claims.sum() + bill.uninsured }
+  unpaid = unmet_claims.sum() + bill.uninsured
+  Settlement { journey, returns, paid, borne, unmet_claims, unpaid }
 }
 
 fn is_unaffordable(payout: Payout, borne: [Int; seat_count], cash: Amounts) -> Bool {
@@ -106,7 +114,7 @@ fn is_unaffordable(payout: Payout, borne: [Int; seat_count], cash: Amounts) -> B
 }
 
 // What the contract at this position owed and didn't pay.
-pub fn Settlement.returned(self, position: Int) -> Int {
+fn Settlement.returned(self, position: Int) -> Int {
   @journey.owed[position].amount - @paid[position].amount
 }
 

@@ -86,16 +86,10 @@ fn hops(journey: Journey) -> List<Leg> {
 
 fn failures(run: Run) -> List<Leg> {
   reason = "sent back: no cash to pay it"
-  var legs = List<Leg>()
-  for position, payout in reverse run.settled.paid {
-    amount = run.settled.returned(position)
-    legs.push(Leg {
-      from: name(payout.contract.seller),
-      to: name(payout.contract.buyer),
-      amount,
-      reason,
-    })
-  }
+  var legs = run.settled.returns.map(hop => {
+    contract = run.settled.paid[hop.position].contract
+    Leg { from: name(contract.seller), to: name(contract.buyer), amount: hop.amount, reason }
+  })
 
   for seat, amount in run.settled.unmet_claims {
     legs.push(Leg { from: name(seat), to: the_mill, amount, reason })

@@ -79,11 +79,24 @@ test "a reader who follows the printed journey finds each step possible, and whe
   }
 }
 
-test "defaults are told newest contract first, as the money went back" {
+test "defaults are told as the money went back" {
   cover = cover_of([(0, 1, 0, 300), (1, 2, 0, 300)])
   run = jam(Bill { claims: [300, 0, 0, 0] }, cover, [600, 50, 100, 600])
   expect failures(run).map(leg => "{leg.from} {leg.to} {leg.amount}")
     == ["Murray Horrocks 200", "Horrocks You 150"]
+}
+
+test "a shortfall that goes back round a circle is told with its laps folded" {
+  cover = cover_of([(0, 1, 0, 500), (1, 0, 0, 500)])
+  run = jam(Bill { claims: [100, 0, 0, 0] }, cover, [99, 0, 600, 600])
+  expect of_run(run).last_items(6).join("\n") == """
+      You       ->  Horrocks    £1  sent back: no cash to pay it
+      Horrocks  ->  You         £1  sent back: no cash to pay it
+      ...and round those 2 steps 499 more times
+      You       ->  Mill        £1  sent back: no cash to pay it
+    At rest: You £99 + unpaid £1 = £100
+    You and Horrocks bought back your own disaster.
+    """
 }
 
 test "a default is told before the one that it causes, even if its contract is the older" {
