@@ -64,6 +64,18 @@ test "your quotes show what you'd still lose with each seller, even one that's s
     """
 }
 
+test "a loss that neither of you could pay counts once, however often it would go round" {
+  var market = empty_market()
+  insure(edit market, :c, [3])
+  for _ in 0..5 { _ = market.pay_for(:c, first_snaps) }
+
+  // You insure all £1,000 of shaft A. Strutt, who's down to £100, would send it all back to you.
+  insure(edit market, :a, [you; 4])
+  market.sign(on_shaft_a(you, 0, 1000), Quote { seat: 3, premium: 1 })
+  market.sign(on_shaft_a(3, 0, 1000), Quote { seat: you, premium: 1 })
+  expect risks(View(market, you, []), [:a])[1].words().get(3) == "£1,000"
+}
+
 test "every bid and quote is opened, and so is the lack of any" {
   (low, middle, high) =
     (Quote { seat: 2, premium: 7 }, Quote { seat: 3, premium: 8 }, Quote { seat: you, premium: 9 })
