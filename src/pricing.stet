@@ -1,9 +1,9 @@
 // How a computer insurer prices risks and unloads them. Every decision is a method of a View.
-import ./book { Book, Quote }
+import ./book { Book, Quote, mill_loss }
 import ./cover { Layer }
 import ./insurers { Pounds, Seat, seat_count }
 import ./market { Market, Request, layer_step }
-import ./mill { Frame, Inspection, Shaft }
+import ./mill { Frame, Inspection, Outcome, Shaft }
 import ./odds { Scenario, chance_that }
 import ./settlement { settle }
 
@@ -41,11 +41,18 @@ pub data Exposure { mean: F64, variance: F64, worst: Int }
 
 // A loss includes what a seller would fail to pay this insurer. It also includes what this insurer
 // would fail to pay, or one that's nearly broke would think that every risk was free.
+fn View.loss(self, book: Book, outcome: Outcome) -> Int {
+  // However often a bill goes round, nobody stands to lose more than the mill did.
+  claim 0 <= result <= mill_loss(book, outcome)
+
+  settled = settle(book.bill(outcome), book.cover, @market.cash)
+  settled.borne[@seat] + settled.shortfall(@seat)
+}
+
 pub fn View.exposure(self, book: Book, scenarios: [Scenario]) -> Exposure {
   var mean = 0.0, mean_square = 0.0, worst = 0
   for scenario in scenarios {
-    settled = settle(book.bill(scenario.outcome), book.cover, @market.cash)
-    loss = settled.borne[@seat] + settled.shortfall(@seat)
+    loss = @loss(book, scenario.outcome)
     mean += scenario.chance * F64(loss)
     mean_square += scenario.chance * F64(loss * loss)
     worst = max(worst, loss)
