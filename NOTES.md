@@ -36,6 +36,8 @@ src/help.txt gives the main rules of play. This is the fine print.
 - Each day you may call for quotes three times, and an opponent once. No opponent asks for the same
   layer twice.
 - A buyer may take any quote or none. Opponents allow for a seller that may not be able to pay.
+- The clerk's and the opponents' figures for their own losses suppose that they pay every bill in
+  full, so a worst loss can be more than you have.
 - Opponents learn from snaps and quiet shifts, but draw no conclusions from anyone's prices.
 - Premiums are paid as a shift starts, the mill's first. A contract lapses if its buyer can't pay.
 - All of a shaft's snaps in one shift are one breakdown. Shafts are settled in the order A, B, C.

@@ -39,14 +39,16 @@ pub fn View.forecast(self, shaft: Shaft) -> List<Scenario> {
 // What an insurer stands to lose on one shaft in one shift.
 pub data Exposure { mean: F64, variance: F64, worst: Int }
 
-// A loss includes what a seller would fail to pay this insurer. It also includes what this insurer
-// would fail to pay, or one that's nearly broke would think that every risk was free.
+// A loss includes what a seller would fail to pay this insurer. But it supposes that this insurer
+// pays its own bills in full, or one that's nearly broke would think that every risk was free.
 fn View.loss(self, book: Book, outcome: Outcome) -> Int {
   // However often a bill goes round, nobody stands to lose more than the mill did.
   claim 0 <= result <= mill_loss(book, outcome)
 
-  settled = settle(book.bill(outcome), book.cover, @market.cash)
-  settled.borne[@seat] + settled.shortfall(@seat)
+  bill = book.bill(outcome)
+  var cash = @market.cash
+  cash[@seat] = bill.loss()
+  settle(bill, book.cover, cash).borne[@seat]
 }
 
 pub fn View.exposure(self, book: Book, scenarios: [Scenario]) -> Exposure {
