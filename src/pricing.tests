@@ -18,6 +18,12 @@ test "a bid rises with the wear on the frame next door" {
   }
 }
 
+test "an insurer bids for a frame that its cover would pay for in full" {
+  var market = empty_market()
+  market.sign(request, Quote { seat: 2, premium: 5 })
+  expect view_of(market, 1, b1, :worn).bid(b2) == Quote { seat: 1, premium: 1 }
+}
+
 test "a seller asks more if the same jam would hit its own frames" {
   var market = empty_market()
   insure(edit market, :b, [1, 1])
