@@ -76,6 +76,9 @@ fn View.cost_of_change(self, shaft: Shaft, changed: Book) -> F64 {
 
 // Returns none if the premium would be more than the risk could ever pay.
 fn View.price(self, cost: F64, limit: Pounds) -> Quote? {
+  // A risk is only turned down for being too dear.
+  claim (result is none) == (cost * temperaments[@seat].markup > F64(limit))
+
   premium = try (cost * temperaments[@seat].markup).ceil().to_int(1, limit)
   Quote { seat: @seat, premium }
 }
