@@ -76,11 +76,16 @@ fn View.cost_of_change(self, shaft: Shaft, changed: Book) -> F64 {
 
 // Returns none if the premium would be more than the risk could ever pay.
 fn View.price(self, cost: F64, limit: Pounds) -> Quote? {
-  // A risk is only turned down for being too dear.
   claim (result is none) == (cost * temperaments[@seat].markup > F64(limit))
 
-  premium = try (cost * temperaments[@seat].markup).ceil().to_int(1, limit)
-  Quote { seat: @seat, premium }
+  // Nobody turns down a premium for a risk that would cost them nothing.
+  claim if cost <= 0.0 { result is not none }
+
+  wanted = cost * temperaments[@seat].markup
+  if wanted > F64(limit) { return none }
+
+  // The least premium is £1, even for a frame that this insurer's cover would pay for.
+  Quote { seat: @seat, premium: wanted.ceil().to_int_clamped(1, limit) }
 }
 
 pub fn View.bid(self, frame: Frame) -> Quote? uses nothing {
