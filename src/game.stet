@@ -86,6 +86,15 @@ fn Game.sealed_prices(self, yours: Pounds?, price: fn(View) -> Quote?) -> List<Q
   })
 }
 
+// Says whether these prices have yours, if you gave one and aren't ruined, and no other in your
+// name.
+spec fn Game.enters(self, prices: [Quote], yours: Pounds?) -> Bool {
+  (every price in prices { price.seat != you or yours == price.premium })
+    and if not @market.is_ruined[you] and yours is some(premium) {
+      prices.has(Quote { seat: you, premium })
+    }
+}
+
 pub data Tender { frame: Frame, bids: List<Quote>, winner: Quote? = none }
 
 // Takes your bid for each frame. No bid is opened until they've all been made.
@@ -101,6 +110,23 @@ pub fn Game.hold_tenders(edit self, your_bids: [(Frame, Pounds?)]) -> List<Tende
     every seat in 1..seat_count {
       if not @market.is_ruined[seat] and (old self).view(seat).bid(tender.frame) is some(bid) {
         tender.bids.has(bid)
+      }
+    }
+  }
+
+  // Each frame is put up, and your bid for it is entered just as you made it.
+  claim result.size == your_bids.size
+  claim every at, tender in result {
+    tender.frame == your_bids[at].0 and @enters(tender.bids, your_bids[at].1)
+  }
+
+  // The winner has a lowest of the opened bids, unless they were all too dear.
+  claim every tender in result {
+    if tender.winner is some(winner) {
+      tender.bids.has(winner) and every bid in tender.bids { winner.premium <= bid.premium }
+    } else {
+      every bid in tender.bids {
+        bid.premium > (old @market).books[Int(tender.frame.shaft)].frames[tender.frame.place].value
       }
     }
   }
@@ -137,6 +163,9 @@ pub fn Game.call_for_quotes(edit self, request: Request, yours: Pounds?) -> List
       result.has(quote)
     }
   }
+
+  // Your quote is entered just as you made it.
+  claim @enters(result, yours)
 
   @market.announce(request)
   @sealed_prices(yours, view => if view.seat == request.buyer { none } else { view.quote(request) })
