@@ -12,6 +12,14 @@ SPEC.md is a short brief. These are the answers that the game takes for now.
   bill comes round. The next breakdown starts afresh.
 - **What is public?** Cash, opened bids and quotes, contracts and breakdowns. Only the frames'
   conditions, and who has inspected which, are secret.
+- **Should cover lapse if premiums due to its buyer in the same shift would pay for it?** It does.
+  Contracts are paid one at a time, so a buyer that's nearly broke can lose one just before it's paid
+  for another. With `yes clerk | tmp/main --seed 382`, you lose cover that costs £77, start the shift
+  with £81 and are ruined. The alternative is to net each insurer's premiums first.
+- **Should "Worst loss" allow for a seller that another shaft has just emptied?** It doesn't. The
+  clerk and the opponents take each shaft alone, with everyone's cash as it is now and no lapses. With
+  `yes clerk | tmp/main --seed 401`, you're shown a worst loss of £450 on shaft B and lose £759. The
+  alternative is to forecast the whole shift, which would be slower and would change every price.
 
 ## Rules that must always hold
 1. What the insurers finally bear, plus what goes unpaid, is exactly what the mill lost.
@@ -39,7 +47,8 @@ src/help.txt gives the main rules of play. This is the fine print.
 - The clerk's and the opponents' figures for their own losses suppose that they pay every bill in
   full, so a worst loss can be more than you have.
 - Opponents learn from snaps and quiet shifts, but draw no conclusions from anyone's prices.
-- Premiums are paid as a shift starts, the mill's first. A contract lapses if its buyer can't pay.
+- Premiums are paid as a shift starts, the mill's first, and then the contracts on shafts A, B and C,
+  oldest first. A contract lapses if its buyer can't pay when its turn comes.
 - All of a shaft's snaps in one shift are one breakdown. Shafts are settled in the order A, B, C.
 - An insurer that's short pays the mill first, and then its contracts, oldest first. Its own cover
   still pays on all that it was billed.
