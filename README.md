@@ -34,7 +34,8 @@ Whoever has most cash after six shifts wins.
 | anything | `help`, `mill`, `contracts` or `quit` | see the rules, the frames or who covers whom, or leave |
 
 Your clerk can do sums but can't read people. If a rival bids high for a frame, or is keen to buy
-cover, ask yourself what it has seen.
+cover, ask yourself what it has seen. The clerk also takes one shaft at a time, so you can lose more
+than its "worst loss" if your cover lapses or your seller runs out of cash elsewhere.
 
 ## What's proved
 
@@ -48,7 +49,8 @@ Each point says where its proof stops. They all cover the calls that finish.
 - No contract pays above its limit for a breakdown, even when cover runs in a circle.
 - Nobody profits from a breakdown or pays more than they have. Nobody leaves the mill or a buyer
   short while they still have cash.
-- These are about settling one shaft. That a shift settles each turning shaft once is only tested.
+- These are about settling one shaft. That a shift pays its premiums once, and settles each turning
+  shaft once, is only tested.
 
 **Ruin and the end**
 - Whoever leaves the mill or a buyer short is ruined, and a breakdown ruins nobody else.
@@ -62,18 +64,25 @@ Each point says where its proof stops. They all cover the calls that finish.
 - When premiums are paid, each insurer gets those of its policies and the cover that it sold, less
   those of the cover that it bought. "Net premiums" is that same sum. Which contracts lapse,
   and so aren't paid, is only tested.
-- An auction goes to a lowest bid, unless every bid is above the frame's value. Ties are only tested.
+- An auction goes to a lowest bid, unless every bid is above the frame's value. The market takes
+  your bids and quotes unchanged. Ties, and getting what you typed to the market, are only tested.
 - You have at most one turn a day to buy cover, with at most three calls for quotes.
+
+**Estimates**
+- No loss that the clerk or an opponent foresees from a breakdown is more than the mill would lose.
+  The averages and prices that are made from those losses are only tested.
 
 **Secrets**
 - Two games with the same public record, in which an insurer has made the same inspections, get the
   same bids, quotes, requests and choices of seller from it.
 - Those are the decisions that the game acts on. An opponent's bids, quotes, requests and choices of
-  seller, including a choice to do nothing, are the ones that its own view gives.
-- Your tables of frames, risks and quotes are given your own view. The compiler lets only the
-  `game` module make a view, so the conversation can't put your inspections in an opponent's seat.
+  seller, including a choice to do nothing, are the ones that its own view gives. That each
+  opponent gets its turn, and that each bare frame is put up for bids, is only tested.
+- Your tables of frames, risks and quotes are given your own view. The compiler doesn't let the
+  conversation make a view, so it can't put your inspections in an opponent's seat.
 - The proofs take the `market` module to be the public record. That nothing secret is written there
-  rests on reading the code, and that your clerk advises from your view is only tested.
+  rests on reading the code. That each insurer is dealt just three inspections, and that your clerk
+  advises from your view, is only tested.
 
 ## What's checked as it runs
 
@@ -84,7 +93,9 @@ of sensible and of random answers.
 ## What's only tested
 
 - A circle carries no more than it must, and a failing insurer pays its debts in the right order.
-  Both are compared with slow models, on generated tangles of cover.
+  Both are compared with slow models, on generated tangles of cover, and so is who bought back
+  their own disaster.
+- A journey's steps are told in an order that the money could have taken.
 - What's printed. An auditor that shares no code with the game reads whole games, keeps its own
   books, and checks the cash, journeys, lapses, ruins, turns and reckoning. The tables' odds and
   averages are compared with sums that were worked out separately.
