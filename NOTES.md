@@ -20,6 +20,9 @@ SPEC.md is a short brief. These are the answers that the game takes for now.
   clerk and the opponents take each shaft alone, with everyone's cash as it is now and no lapses. With
   `yes clerk | tmp/main --seed 401`, you're shown a worst loss of £450 on shaft B and lose £759. The
   alternative is to forecast the whole shift, which would be slower and would change every price.
+- **Should a buyer be warned off cover that it can't pay for?** It isn't. It may sign, the clerk may
+  advise it to, and the cover lapses at the bell. With `yes clerk | tmp/main --seed 1021`, that
+  happens three days running.
 
 ## Rules that must always hold
 1. What the insurers finally bear, plus what goes unpaid, is exactly what the mill lost.
