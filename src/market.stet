@@ -250,7 +250,11 @@ pub fn Market.pay_for(edit self, shaft: Shaft, outcome: Outcome) -> Settlement {
   settled = settle(bill, @book(shaft).cover, @cash)
   for seat in 0..seat_count {
     @cash[seat] -= settled.borne[seat]
-    if settled.shortfall(seat) > 0 { @is_ruined[seat] = true }
+    is_short = settled.shortfall(seat) > 0
+
+    // The shortfall that the code tests is the one that the claims speak of.
+    prove is_short == falls_short(settled, seat)
+    if is_short { @is_ruined[seat] = true }
   }
 
   @mill_losses += bill.loss()
