@@ -143,3 +143,29 @@ test "the figures add up in games with the rarer events" with scenarios {
   expect printed.contains(event)
   audit(printed)
 }
+
+test "an opponent keeps a risk if it can't pay for any of the quotes" with scenarios {
+  wednesday = try transcript("--seed 224", "clerk\n".repeat(100)).cut_text("=== Wednesday").1
+  call = try wednesday.cut_text("Strutt wants cover for £50-£700 of its bills from shaft B.\n").1
+  expect call.lines()[3..5]
+    == ["Quotes: Murray £433, You £417, Horrocks £492", "Strutt keeps the risk."]
+}
+
+test "a seller that you can't afford is refused, and you choose again on that call" with scenarios {
+  printed = transcript("--seed 1021", "clerk\n".repeat(26) + "horrocks\nstrutt\n")
+  thursday = try printed.cut_text("=== Thursday").1
+  call = try thursday.cut_text("Quotes for £0-£100 of your bills from shaft B:\n").1
+  expect call.lines().first_items(11).join("\n") == """
+      Seller    Its cash  Premium  Your average loss  Your worst
+      Strutt        £238      £12                £43        £150
+      Horrocks      £554      £51                £14         £50
+      Murray        £676      £64                £14         £50
+      (nobody)                                   £46        £150
+    > A seller's name, clerk (passes) or pass?
+    You can't afford £51 a shift: you have £41 to spare.
+    > A seller's name, clerk (passes) or pass?
+    You sign with Strutt at £12 a shift.
+
+    Your turn to buy cover, with 1 call for quotes left today.
+    """
+}
