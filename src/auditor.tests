@@ -89,26 +89,32 @@ fn Ledger.read_trading(edit self, words: [Text]) {
       asked = @asked.take() else panic("nobody asked for cover")
       (from, to) = ends_of(asked.layer)
       expect asked.buyer == buyer and 1 <= pounds(premium) <= to - from
+      expect pounds(premium) <= @spare_cash(buyer)
       deal = Deal { ..asked, seller: seller.replace("you", "You"), premium: pounds(premium) }
       expect @quotes.take() is some(opened) and opened.contains("{deal.seller} {premium} ")
       @deals.push(deal)
     }
     [shaft, net, _, _, ..] if shaft is "A" | "B" | "C" and net.contains("£") => {
-      if words[2].contains("£") { expect pounds(net) == @your_net_premiums(shaft) }
+      if words[2].contains("£") { expect pounds(net) == @net_premiums("You", shaft) }
     }
     else => {}
   }
 }
 
-fn Ledger.your_net_premiums(self, shaft: Str) -> Int {
+fn Ledger.net_premiums(self, name: Str, shaft: Str) -> Int {
   policies = @frames.filter_map((label, frame) => {
-    if label.starts_with(shaft) and frame.insurer == "You" { frame.premium } else { none }
+    if label.starts_with(shaft) and frame.insurer == name { frame.premium } else { none }
   })
 
   deals = @deals.filter(deal => deal.shaft == shaft)
   policies.sum()
-    + deals.filter(deal => deal.seller == "You").sum(deal => deal.premium)
-    - deals.filter(deal => deal.buyer == "You").sum(deal => deal.premium)
+    + deals.filter(deal => deal.seller == name).sum(deal => deal.premium)
+    - deals.filter(deal => deal.buyer == name).sum(deal => deal.premium)
+}
+
+fn Ledger.spare_cash(self, name: Str) -> Int {
+  cash = @cash.get(name) else panic("a ruined insurer is trading")
+  cash + ["A", "B", "C"].sum(shaft => @net_premiums(name, shaft))
 }
 
 fn Ledger.read_shift(edit self, line: Str, words: [Text]) {

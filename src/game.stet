@@ -3,7 +3,7 @@ import random { Rng }
 import ./book { Book, Quote, is_absent }
 import ./cover { Contract }
 import ./insurers { Pounds, Seat, seat_count, seats, you }
-import ./market { Market, Request, is_wound_up, layer_step }
+import ./market { Market, Request, is_wound_up, layer_step, spare }
 import ./mill { Frame, Outcome, Shaft, frames_per_shaft }
 import ./pricing { View }
 import ./secrets { Secrets }
@@ -172,6 +172,8 @@ pub fn Game.call_for_quotes(edit self, request: Request, yours: Pounds?) -> List
 }
 
 pub fn Game.sign(edit self, request: Request, quote: Quote) {
+  proved require quote.premium <= spare(@market, request.buyer)
+
   // allow(slow-guard): a shaft has room for only a few dozen contracts.
   @market.sign(request, quote)
 }

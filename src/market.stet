@@ -42,6 +42,12 @@ pub spec fn is_wound_up(market: Market) -> Bool {
   }
 }
 
+// An insurer's spare cash: its cash plus its net premiums on all three shafts. It may be below
+// zero.
+pub spec fn spare(market: Market, seat: Seat) -> Int {
+  market.cash[seat] + market.books.sum(book => earnings(book, seat))
+}
+
 // The richest of the insurers that aren't ruined.
 pub fn Market.leaders(self) -> List<Seat> {
   claim every seat in seats {
@@ -94,6 +100,9 @@ pub fn Market.announce(edit self, request: Request) { @requests.push(request) }
 pub fn Market.sign(edit self, request: Request, quote: Quote) {
   require @refusal(request) is none
   require not @is_ruined[request.buyer] and not @is_ruined[quote.seat]
+
+  // Nobody signs for a premium that's above their spare cash.
+  proved require quote.premium <= spare(self, request.buyer)
 
   // The contract is the one that was agreed, and no money moves until the shift starts.
   claim @books[Int(request.shaft)].cover.contracts

@@ -4,7 +4,7 @@ import ./answers { Mistake }
 import ./book { Quote }
 import ./game { Game, days }
 import ./insurers { Pounds, Seat, you }
-import ./market { Request }
+import ./market { Request, spare }
 import ./mill { Frame, Shaft }
 import ./screens
 import ./story
@@ -192,6 +192,7 @@ fn Session.choose_seller(edit self, request: Request, quotes: [Quote]) -> Quote?
 }
 
 fn Session.conclude(edit self, request: Request, chosen: Quote?) {
+  proved require if chosen is some(quote) { quote.premium <= spare(@game.market, request.buyer) }
   claim if chosen is some(quote) {
     Game.sign(_, request, quote) called
   } else {
