@@ -20,9 +20,6 @@ SPEC.md is a short brief. These are the answers that the game takes for now.
   clerk and the opponents take each shaft alone, with everyone's cash as it is now and no lapses. With
   `yes clerk | tmp/main --seed 401`, you're shown a worst loss of £450 on shaft B and lose £759. The
   alternative is to forecast the whole shift, which would be slower and would change every price.
-- **Should a buyer be warned off cover that it can't pay for?** It isn't. It may sign, the clerk may
-  advise it to, and the cover lapses at the bell. With `yes clerk | tmp/main --seed 1021`, that
-  happens three days running.
 
 ## Rules that must always hold
 1. What the insurers finally bear, plus what goes unpaid, is exactly what the mill lost.
@@ -33,6 +30,7 @@ SPEC.md is a short brief. These are the answers that the game takes for now.
    while they still have cash.
 6. Trading never makes or destroys money.
 7. Whoever leaves a bill unpaid is ruined, and does no more business after that shift.
+8. Nobody signs for a premium that's above their spare cash.
 
 ## Other rules
 src/help.txt gives the main rules of play. This is the fine print.
@@ -46,7 +44,12 @@ src/help.txt gives the main rules of play. This is the fine print.
 - A buyer's layers on one shaft can't overlap. It needn't insure any frame there to buy one.
 - Each day you may call for quotes three times, and an opponent once. No opponent asks for the same
   layer twice.
-- A buyer may take any quote or none. Opponents allow for a seller that may not be able to pay.
+- Spare cash counts the contracts as they stand, even those that will lapse, and may be below zero.
+- A buyer may take any quote up to its spare cash, or none. The clerk and the opponents choose among
+  those, and allow for a seller that may not be able to pay. Spare cash plays no part in which layer
+  they ask for, or in their prices.
+- All quotes are shown. If you name a seller that you can't afford, you're told what you have to
+  spare and asked again, on the same call.
 - The clerk's and the opponents' figures for their own losses suppose that they pay every bill in
   full, so a worst loss can be more than you have.
 - Opponents learn from snaps and quiet shifts, but draw no conclusions from anyone's prices.

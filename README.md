@@ -66,6 +66,8 @@ Each point says where its proof stops. They all cover the calls that finish.
   and so aren't paid, is only tested.
 - An auction goes to a lowest bid, unless every bid is above the frame's value. The market takes
   your bids and quotes unchanged. Ties, and getting what you typed to the market, are only tested.
+- Nobody signs for a premium that's above their spare cash, which is their cash plus their net
+  premiums on all three shafts. That they may spend all of it is only tested.
 - You have at most one turn a day to buy cover, with at most three calls for quotes.
 
 **Estimates**

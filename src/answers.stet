@@ -2,7 +2,7 @@
 import ./book { Quote }
 import ./cover { Layer }
 import ./insurers { Pounds, you }
-import ./market { Market, Request, layer_step }
+import ./market { Market, Request, layer_step, spare }
 import ./mill { Frame, Shaft }
 import ./words { listed, money, name }
 
@@ -82,10 +82,21 @@ pub fn request(answer: [Text], market: Market, running: [Shaft]) -> Request {
 }
 
 // Reads the name of one of the insurers who quoted, or the start of it.
-pub fn seller(answer: [Text], quotes: [Quote]) -> Quote {
-  for quote in quotes {
-    if answer is [word] and name(quote.seat).lower_ascii().starts_with(word) { return quote }
-  }
+pub fn seller(answer: [Text], market: Market, quotes: [Quote]) -> Quote {
+  claim if succeeds { quotes.has(result) and result.premium <= spare(market, you) }
 
-  fail Mistake { message: "You have quotes from {listed(quotes.map(quote => name(quote.seat)))}." }
+  quote = quotes.first_where(each => {
+    answer is [word] and name(each.seat).lower_ascii().starts_with(word)
+  })
+    else fail Mistake {
+      message: "You have quotes from {listed(quotes.map(each => name(each.seat)))}.",
+    }
+
+  spare_cash = market.spare_cash(you)
+  if quote.premium <= spare_cash { return quote }
+
+  left: Text = if spare_cash > 0 { money(spare_cash) } else { "nothing" }
+  fail Mistake {
+    message: "You can't afford {money(quote.premium)} a shift: you have {left} to spare.",
+  }
 }

@@ -1,4 +1,4 @@
-import ./fixtures { empty_market }
+import ./fixtures { empty_market, market_with_spare }
 
 const a1 = Frame { shaft: :a, place: 0 }
 const a2 = Frame { shaft: :a, place: 1 }
@@ -33,8 +33,22 @@ test "a request names a turning shaft and a layer that the market allows" {
 
 test "only an insurer who quoted can be chosen" {
   quotes = [Quote { seat: 1, premium: 9 }, Quote { seat: 3, premium: 8 }]
-  expect seller(words_of(each("s", "Strutt")), quotes) == quotes[1]
-  expect seller(words_of("murray"), quotes) fails Mistake { .. }
+  expect seller(words_of(each("s", "Strutt")), empty_market(), quotes) == quotes[1]
+  expect seller(words_of("murray"), empty_market(), quotes) fails Mistake { .. }
+}
+
+test "you may sign for all your spare cash, and no more" {
+  all_of_it = Quote { seat: 1, premium: 41 }
+  expect seller(["h"], market_with_spare(you, 41), [all_of_it]) == all_of_it
+
+  (spare_cash, asked, message): (Int, Pounds, Text) = each(
+    (41, 42, "You can't afford £42 a shift: you have £41 to spare."),
+    (1, 1000, "You can't afford £1,000 a shift: you have £1 to spare."),
+    (0, 1, "You can't afford £1 a shift: you have nothing to spare."),
+    (-5, 1, "You can't afford £1 a shift: you have nothing to spare."),
+  )
+  market = market_with_spare(you, spare_cash)
+  expect seller(["h"], market, [Quote { seat: 1, premium: asked }]) fails Mistake { message }
 }
 
 test "a price for cover is from a pound up to the layer's limit" {

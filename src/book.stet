@@ -95,6 +95,23 @@ pub spec fn from_contracts(contracts: [Contract], seat: Int) -> Int {
   })
 }
 
+pub fn Book.net_premiums(self, seat: Seat) -> Int {
+  // `Market.pay_premiums` pays this same amount, unless a contract lapses.
+  claim result == earnings(self, seat)
+
+  var total = 0
+  for listing in @frames {
+    if listing.policy is some(policy) and policy.seat == seat { total += policy.premium }
+  }
+
+  for contract in @cover.contracts {
+    if contract.seller == seat { total += contract.premium }
+    if contract.buyer == seat { total -= contract.premium }
+  }
+
+  total
+}
+
 pub fn Book.record(edit self, outcome: Outcome) {
   @shifts_run += 1
   for place, has_snapped in outcome.snapped {

@@ -2,7 +2,7 @@
 import ./book { Book, Quote }
 import ./cover { Contract, Cover, Layer }
 import ./insurers { Amounts, Pounds, Seat, seat_count }
-import ./market { Market }
+import ./market { Market, starting_cash }
 import ./mill { Frame, Outcome, Shaft }
 
 // Each deal is a buyer, a seller, and the two amounts of a layer.
@@ -39,6 +39,19 @@ pub fn tangle_of(deals: [Deal]) -> Cover {
 pub fn empty_market() -> Market {
   book = Book([100, 200, 300, 400])
   Market([book, book, book])
+}
+
+// The same, but this insurer already pays so much for cover on shaft C that it has this to spare.
+pub fn market_with_spare(buyer: Seat, spare_cash: Int) -> Market {
+  var books = empty_market().books
+  books[Int(Shaft.c)].cover.add(Contract {
+    buyer,
+    seller: (buyer + 1) % seat_count,
+    layer: Layer { from: 0, to: 1000 },
+    premium: starting_cash - spare_cash,
+  })
+
+  Market(books)
 }
 
 // Gives the frames of a shaft to these insurers, at 10 a shift each.

@@ -19,6 +19,8 @@ COVER
   your bills between £100 and £300. You pay the premium every shift from then on.
   Your bills include those under cover that you've sold, so a bill can come back
   to you. However often it does, that layer pays at most £200 a breakdown.
+  Your spare cash is your cash plus your net premiums on all three shafts.
+  Nobody may sign for a premium that's above their spare cash.
 
 RUIN
   An insurer that can't pay a bill is ruined and out of the game. What it can't

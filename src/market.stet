@@ -42,10 +42,16 @@ pub spec fn is_wound_up(market: Market) -> Bool {
   }
 }
 
-// An insurer's spare cash: its cash plus its net premiums on all three shafts. It may be below
-// zero.
+// An insurer's cash plus its net premiums on all three shafts. It may be below zero.
 pub spec fn spare(market: Market, seat: Seat) -> Int {
   market.cash[seat] + market.books.sum(book => earnings(book, seat))
+}
+
+// The highest premium that an insurer may sign for.
+pub fn Market.spare_cash(self, seat: Seat) -> Int {
+  claim result == spare(self, seat)
+
+  @cash[seat] + @books.sum(book => book.net_premiums(seat))
 }
 
 // The richest of the insurers that aren't ruined.

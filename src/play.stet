@@ -175,6 +175,8 @@ fn Session.choose_layer(edit self, advice: Request?) -> Request? {
 }
 
 fn Session.choose_seller(edit self, request: Request, quotes: [Quote]) -> Quote? {
+  claim if succeeds and result is some(quote) { quote.premium <= spare(@game.market, you) }
+
   if quotes.is_empty() {
     Console.print(screens.opened_quotes(quotes))
     return none
@@ -187,7 +189,7 @@ fn Session.choose_seller(edit self, request: Request, quotes: [Quote]) -> Quote?
   @ask("A seller's name, clerk ({hint}) or pass?", answer => match answer {
     ["clerk"] => advice
     ["pass"] => none
-    else => some(answers.seller(answer, quotes))
+    else => some(answers.seller(answer, view.market, quotes))
   })
 }
 

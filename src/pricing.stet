@@ -2,7 +2,7 @@
 import ./book { Book, Quote, mill_loss }
 import ./cover { Layer }
 import ./insurers { Pounds, Seat, seat_count }
-import ./market { Market, Request, layer_step }
+import ./market { Market, Request, layer_step, spare }
 import ./mill { Frame, Inspection, Outcome, Shaft }
 import ./odds { Scenario, chance_that }
 import ./settlement { settle }
@@ -120,15 +120,19 @@ pub fn View.quote(self, request: Request) -> Quote? uses nothing {
   @price(max(cost, least), request.layer.limit())
 }
 
-// Returns the quote that leaves this buyer best off, which needn't be the cheapest if that seller
-// is short of cash. Returns none if it would rather keep the risk.
+// Of the quotes that this buyer can pay for, returns the one that leaves it best off, which needn't
+// be the cheapest if that seller is short of cash. Returns none if it would rather keep the risk.
 pub fn View.choose(self, request: Request, quotes: [Quote]) -> Quote? uses nothing {
-  costs = quotes.map(quote => {
+  claim if result is some(quote) { quotes.has(quote) and quote.premium <= spare(@market, @seat) }
+
+  spare_cash = @market.spare_cash(@seat)
+  affordable = quotes.filter(quote => quote.premium <= spare_cash)
+  costs = affordable.map(quote => {
     F64(quote.premium) + @cost_of_change(request.shaft, @book_with(request, quote.seat))
   })
 
   best = try costs.find_min_by(cost => cost)
-  if costs[best] < 0.0 { quotes[best] } else { none }
+  if costs[best] < 0.0 { affordable[best] } else { none }
 }
 
 // Returns the layer that this insurer most wants to be rid of: the one that costs it most, beyond

@@ -1,5 +1,5 @@
 // The tables that the player reads. They're made from a View, so they can't give away a secret.
-import ./book { Book, Quote, earnings }
+import ./book { Quote }
 import ./cover { Contract }
 import ./game { Tender }
 import ./insurers { seats, you }
@@ -69,7 +69,7 @@ pub fn risks(view: View, shafts: [Shaft]) -> List<Text> {
     exposure = view.exposure(book, view.forecast(shaft))
     rows.push([
       shaft.letter,
-      money(net_premiums(book)),
+      money(book.net_premiums(you)),
       about(exposure.mean),
       money(exposure.worst),
       book.cover.stretches(you).map(span).join(", "),
@@ -77,23 +77,6 @@ pub fn risks(view: View, shafts: [Shaft]) -> List<Text> {
   }
 
   columns(rows, [:left, :right, :right, :right])
-}
-
-fn net_premiums(book: Book) -> Int {
-  // `Market.pay_premiums` pays you this same amount, unless a contract lapses.
-  claim result == earnings(book, you)
-
-  var total = 0
-  for listing in book.frames {
-    if listing.policy is some(policy) and policy.seat == you { total += policy.premium }
-  }
-
-  for contract in book.cover.contracts {
-    if contract.seller == you { total += contract.premium }
-    if contract.buyer == you { total -= contract.premium }
-  }
-
-  total
 }
 
 pub fn rival_request(view: View, request: Request) -> List<Text> {
