@@ -97,6 +97,19 @@ test "at the terminal, every insurer decides as it would from its own view alone
   expect expected[found..] == []
 }
 
+test "cover is kept if the premiums due in the same shift pay for it" with scenarios {
+  var game = Game(382)
+  for day in 0..5 {
+    if day > 0 { _ = game.work_shift() }
+    _ = trade_in_silence(edit game)
+  }
+
+  var on_friday = copy game.market
+  expect on_friday.pay_premiums() == []
+  expect on_friday.cash == [4, 728, 1342, 1871]
+  expect not transcript("--seed 382", "clerk\n".repeat(100)).contains("lapses")
+}
+
 const babble = [
   "clerk",
   "pass",

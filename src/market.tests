@@ -1,7 +1,23 @@
 import ./fixtures { empty_market, first_jams, first_snaps, insure, ruin }
+import ./game { Shift }
+import ./story
 
 fn on_shaft_a(buyer: Seat, from: Pounds, to: Pounds) -> Request {
   Request { buyer, shaft: :a, layer: Layer { from, to } }
+}
+
+// A buyer owes a seller a premium each shift, for cover on a shaft.
+type Debt = (Seat, Seat, Pounds, Shaft)
+
+// Nobody insures a frame. Each contract is for the next layer up, starting with £0-£50.
+fn market_of(cash: Amounts, debts: [Debt]) -> Market {
+  var books = empty_market().books
+  for at, (buyer, seller, premium, shaft) in debts {
+    layer = Layer { from: at * layer_step, to: (at + 1) * layer_step }
+    books[Int(shaft)].cover.add(Contract { buyer, seller, layer, premium })
+  }
+
+  Market { books, cash, mill_losses: seat_count * starting_cash - cash.sum() }
 }
 
 test "the first of the lowest bids wins, unless it's above the frame's value" {
@@ -78,13 +94,37 @@ test "cover on one shaft pays nothing for another" {
 }
 
 test "the mill's premiums come first, and a buyer may spend its last pound on cover" {
-  var market = empty_market()
+  var market = market_of([600; 4], [(0, 1, 610, :a), (0, 2, 1, :a), (3, 2, 7, :a)])
   insure(edit market, :c, [0])
-  market.sign(on_shaft_a(0, 0, 700), Quote { seat: 1, premium: 610 })
-  market.sign(on_shaft_a(0, 700, 750), Quote { seat: 2, premium: 1 })
-  market.sign(on_shaft_a(3, 0, 50), Quote { seat: 2, premium: 7 })
   expect market.pay_premiums().map(((shaft, contract)) => (shaft, contract.premium)) == [(:a, 1)]
   expect market.cash == [0, 1210, 607, 593]
+}
+
+test "two insurers with no cash keep cover whose premiums cancel out" {
+  var market = market_of([0, 600, 0, 600], [(0, 2, 30, :a), (2, 0, 30, :b)])
+  expect market.pay_premiums() == []
+  expect market.cash == [0, 600, 0, 600]
+}
+
+test "a premium from a later shaft pays for cover on an earlier one" {
+  var market = market_of([0, 600, 600, 50], [(0, 2, 50, :a), (3, 0, 50, :c)])
+  expect market.pay_premiums() == []
+  expect market.cash == [0, 600, 650, 0]
+}
+
+test "a lapse that leaves its seller short is told before the lapse that it causes" {
+  var market = market_of([0, 600, 600, 49], [(0, 2, 50, :a), (3, 0, 50, :c)])
+  expect story.of_shift(Shift { lapsed: market.pay_premiums(), runs: [], ruined: [] })[1..] == [
+    "Strutt can't pay for £50-£100 of shaft C, so that cover lapses.",
+    "You can't pay for £0-£50 of shaft A, so that cover lapses.",
+  ]
+  expect market.cash == [0, 600, 600, 49]
+}
+
+test "a buyer that can't meet one premium still pays a later one that it can" {
+  var market = market_of([50, 600, 600, 600], [(0, 2, 100, :a), (0, 2, 10, :b)])
+  expect market.pay_premiums().map(((shaft, _)) => shaft) == [:a]
+  expect market.cash == [40, 600, 610, 600]
 }
 
 test "either end of a layer can be off step, and its buyer needn't insure a frame" {
