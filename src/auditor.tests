@@ -190,17 +190,28 @@ fn Ledger.pay_premiums(edit self) {
     @premiums += frame.premium
   }
 
-  for deal in replace(edit @deals, []).sorted_by(deal => deal.shaft) {
-    if @cash.get(deal.buyer) is some(purse) and purse < deal.premium {
-      (from, to) = ends_of(deal.layer)
-      @lapses.push(
-        "{deal.buyer} can't pay for £{from.with_commas()}-£{to.with_commas()} of shaft {deal.shaft}, so that cover lapses."
-      )
-    } else {
-      @pay(deal.buyer, -deal.premium)
-      @pay(deal.seller, deal.premium)
-      @deals.push(deal)
+  @deals.sort_by(deal => deal.shaft)
+  loop {
+    var purses = copy @cash
+    for deal in @deals { purses.get_or_insert(deal.seller, 0) += deal.premium }
+
+    var unmet: Int? = none
+    for at, deal in @deals {
+      edit purse = purses.get(deal.buyer) else panic("a ruined insurer has cover")
+      purse -= deal.premium
+      if purse < 0 and unmet is none { unmet = at }
     }
+
+    at = unmet else {
+      @cash = purses
+      return
+    }
+
+    deal = @deals.remove(at)
+    (from, to) = ends_of(deal.layer)
+    @lapses.push(
+      "{deal.buyer} can't pay for £{from.with_commas()}-£{to.with_commas()} of shaft {deal.shaft}, so that cover lapses."
+    )
   }
 }
 

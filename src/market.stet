@@ -128,6 +128,11 @@ pub fn Market.sign(edit self, request: Request, quote: Quote) {
 // Pays one shift's premiums, starting with the mill's. Returns the contracts that have lapsed
 // because their buyers couldn't pay.
 pub fn Market.pay_premiums(edit self) -> List<(Shaft, Contract)> {
+  // If everyone's spare cash is zero or more, no cover lapses.
+  claim if every seat in seats { spare(old self, seat) >= 0 } {
+    result.is_empty() and @books == old @books
+  }
+
   // Each insurer gets just what it earns from the policies, and from the contracts that are left.
   claim every seat in 0..seat_count {
     @cash[seat] == (old @cash)[seat] + @books.sum(book => earnings(book, seat))

@@ -1,4 +1,4 @@
-import ./fixtures { empty_market, first_jams, first_snaps, insure, ruin }
+import ./fixtures { Small, amounts, empty_market, first_jams, first_snaps, insure, ruin }
 import ./game { Shift }
 import ./story
 
@@ -125,6 +125,51 @@ test "a buyer that can't meet one premium still pays a later one that it can" {
   var market = market_of([50, 600, 600, 600], [(0, 2, 100, :a), (0, 2, 10, :b)])
   expect market.pay_premiums().map(((shaft, _)) => shaft) == [:a]
   expect market.cash == [40, 600, 610, 600]
+}
+
+fn premiums_where(deals: [(Shaft, Contract)], counts: fn(Contract) -> Bool) -> Int {
+  deals.sum(((_, contract)) => if counts(contract) { contract.premium } else { 0 })
+}
+
+fn all_contracts(market: Market) -> List<(Shaft, Contract)> {
+  Shaft.all.flat_map(shaft => market.book(shaft).cover.contracts.map(contract => (shaft, contract)))
+}
+
+test "each lapse is the first premium that a purse can't meet, and the rest are paid" (
+  cash: [Small; seat_count],
+  policies: [(Seat, Small); shaft_count],
+  drawn: List<(Seat, Seat, Small, Shaft)>,
+) {
+  debts: List<Debt> = drawn.filter_map(((buyer, seller, premium, shaft)) => {
+    if buyer == seller { none } else { (buyer, seller, Pounds(1 + premium), shaft) }
+  })
+
+  var market = market_of(amounts(cash), debts), own_money = amounts(cash)
+  for at, (seat, premium) in policies {
+    _ = market.award(Frame { shaft: Shaft.all[at], place: 0 }, [Quote { seat, premium }])
+    own_money[seat] += premium
+  }
+
+  var left = all_contracts(market), lapses = List<(Shaft, Contract)>(), at = 0
+  while left.get(at) is some((_, contract)) {
+    buyer = contract.buyer
+    purse = own_money[buyer] + premiums_where(left, other => other.seller == buyer)
+    if premiums_where(left[..at + 1], other => other.buyer == buyer) <= purse {
+      at += 1
+    } else {
+      lapses.push(left.remove(at))
+      at = 0
+    }
+  }
+
+  expect market.pay_premiums() == lapses
+  expect all_contracts(market) == left
+  for seat in seats {
+    expect market.cash[seat]
+      == own_money[seat]
+        + premiums_where(left, contract => contract.seller == seat)
+        - premiums_where(left, contract => contract.buyer == seat)
+  }
 }
 
 test "either end of a layer can be off step, and its buyer needn't insure a frame" {
