@@ -12,10 +12,6 @@ SPEC.md is a short brief. These are the answers that the game takes for now.
   bill comes round. The next breakdown starts afresh.
 - **What is public?** Cash, opened bids and quotes, contracts and breakdowns. Only the frames'
   conditions, and who has inspected which, are secret.
-- **Should cover lapse if premiums due to its buyer in the same shift would pay for it?** It does.
-  Contracts are paid one at a time, so a buyer that's nearly broke can lose one just before it's paid
-  for another. With `yes clerk | tmp/main --seed 382`, you lose cover that costs £77, start the shift
-  with £81 and are ruined. The alternative is to net each insurer's premiums first.
 - **Should "Worst loss" allow for a seller that another shaft has just emptied?** It doesn't. The
   clerk and the opponents take each shaft alone, with everyone's cash as it is now and no lapses. With
   `yes clerk | tmp/main --seed 401`, you're shown a worst loss of £450 on shaft B and lose £759. The
@@ -31,6 +27,8 @@ SPEC.md is a short brief. These are the answers that the game takes for now.
 6. Trading never makes or destroys money.
 7. Whoever leaves a bill unpaid is ruined, and does no more business after that shift.
 8. Nobody signs for a premium that's above their spare cash.
+9. If everyone's spare cash is zero or more at the bell, no cover lapses.
+10. Paying premiums never makes or destroys money, and leaves nobody below £0.
 
 ## Other rules
 src/help.txt gives the main rules of play. This is the fine print.
@@ -53,8 +51,11 @@ src/help.txt gives the main rules of play. This is the fine print.
 - The clerk's and the opponents' figures for their own losses suppose that they pay every bill in
   full, so a worst loss can be more than you have.
 - Opponents learn from snaps and quiet shifts, but draw no conclusions from anyone's prices.
-- Premiums are paid as a shift starts, the mill's first, and then the contracts on shafts A, B and C,
-  oldest first. A contract lapses if its buyer can't pay when its turn comes.
+- Premiums are netted at the bell. An insurer's purse is its cash, plus the mill's premiums, plus
+  those of all the cover that it has sold and that hasn't lapsed. Each contract's premium is taken
+  from its buyer's purse, on shafts A, B and C, oldest first. The first that the purse can't meet
+  lapses, and it all starts again without that one, until all that are left can be paid.
+- A lapse is final. Lapses are told in the order that they happen.
 - All of a shaft's snaps in one shift are one breakdown. Shafts are settled in the order A, B, C.
 - An insurer that's short pays the mill first, and then its contracts, oldest first. Its own cover
   still pays on all that it was billed.

@@ -62,12 +62,14 @@ Each point says where its proof stops. They all cover the calls that finish.
 **Premiums**
 - The insurers' total cash changes only by the mill's premiums and the losses that they pay.
 - When premiums are paid, each insurer gets those of its policies and the cover that it sold, less
-  those of the cover that it bought. "Net premiums" is that same sum. Which contracts lapse,
-  and so aren't paid, is only tested.
-- An auction goes to a lowest bid, unless every bid is above the frame's value. The market takes
-  your bids and quotes unchanged. Ties, and getting what you typed to the market, are only tested.
+  those of the cover that it bought. "Net premiums" is that same sum.
 - Nobody signs for a premium that's above their spare cash, which is their cash plus their net
   premiums on all three shafts. That they may spend all of it is only tested.
+- If everyone's spare cash is zero or more at the bell, no cover lapses. Everyone can pay for the
+  cover that's left, so nobody goes below £0. Which contracts lapse when someone is short, and in
+  what order, is only tested.
+- An auction goes to a lowest bid, unless every bid is above the frame's value. The market takes
+  your bids and quotes unchanged. Ties, and getting what you typed to the market, are only tested.
 - You have at most one turn a day to buy cover, with at most three calls for quotes.
 
 **Estimates**
@@ -97,6 +99,7 @@ of sensible and of random answers.
 - A circle carries no more than it must, and a failing insurer pays its debts in the right order.
   Both are compared with slow models, on generated tangles of cover, and so is who bought back
   their own disaster.
+- Which cover lapses, and in what order, is compared with a slow model on generated debts.
 - A journey's steps are told in an order that the money could have taken.
 - What's printed. An auditor that shares no code with the game reads whole games, keeps its own
   books, and checks the cash, journeys, lapses, ruins, turns and reckoning. The tables' odds and

@@ -1,5 +1,5 @@
 // The public record of one shaft: its frames, who insures them, and the cover that's been traded.
-import ./cover { Contract, Cover, is_party }
+import ./cover { Contract, Cover, cost_of_cover, is_party }
 import ./insurers { Pounds, Seat, seat_count }
 import ./mill { Outcome, frames_per_shaft }
 import ./settlement { Bill }
@@ -77,13 +77,13 @@ pub spec fn earnings(book: Book, seat: Int) -> Int {
   from_policies(book.frames, seat) + from_contracts(book.cover.contracts, seat)
 }
 
-pub spec fn from_policies(frames: [Listing], seat: Int) -> Int {
+spec fn from_policies(frames: [Listing], seat: Int) -> Int {
   frames.sum(listing => {
     if listing.policy is some(policy) and policy.seat == seat { policy.premium } else { 0 }
   })
 }
 
-pub spec fn from_contracts(contracts: [Contract], seat: Int) -> Int {
+spec fn from_contracts(contracts: [Contract], seat: Int) -> Int {
   contracts.sum(contract => {
     if contract.seller == seat {
       contract.premium
@@ -95,21 +95,35 @@ pub spec fn from_contracts(contracts: [Contract], seat: Int) -> Int {
   })
 }
 
+// What an insurer is due each shift for its policies and the cover that it sold.
+pub fn Book.income(self, seat: Seat) -> Pounds {
+  claim result == earnings(self, seat) + cost_of_cover(@cover.contracts, seat)
+
+  policies = @frames.sum(listing => {
+    if listing.policy is some(policy) and policy.seat == seat { policy.premium } else { 0 }
+  })
+
+  policies
+    + @cover.contracts.sum(contract => if contract.seller == seat { contract.premium } else { 0 })
+}
+
 pub fn Book.net_premiums(self, seat: Seat) -> Int {
-  // `Market.pay_premiums` pays this same amount, unless a contract lapses.
   claim result == earnings(self, seat)
 
-  var total = 0
-  for listing in @frames {
-    if listing.policy is some(policy) and policy.seat == seat { total += policy.premium }
-  }
+  @income(seat)
+    - @cover.contracts.sum(contract => if contract.buyer == seat { contract.premium } else { 0 })
+}
 
-  for contract in @cover.contracts {
-    if contract.seller == seat { total += contract.premium }
-    if contract.buyer == seat { total -= contract.premium }
-  }
+pub fn Book.mill_premiums(self) -> Pounds {
+  claim result == policy_premiums(self)
 
-  total
+  @frames.sum(listing => listing.policy?.premium else 0)
+}
+
+// Each premium for cover goes from one insurer to another, so only the mill's are new money.
+pub proof fn earnings_come_from_the_mill(book: Book) {
+  claim earnings(book, 0) + earnings(book, 1) + earnings(book, 2) + earnings(book, 3)
+    == policy_premiums(book)
 }
 
 pub fn Book.record(edit self, outcome: Outcome) {

@@ -1,5 +1,5 @@
 // Layers of cover, and the contracts by which insurers sell them to one another.
-import ./insurers { Pounds, Seat }
+import ./insurers { Amounts, Pounds, Seat, seat_count }
 
 // The part of a loss between two amounts.
 pub data Layer { from: Pounds, to: Pounds } where from < to
@@ -64,6 +64,34 @@ pub fn Cover.add(edit self, contract: Contract) {
   claim @contracts == old @contracts + [contract]
 
   @contracts.push(contract)
+}
+
+// What a buyer pays each shift for its cover.
+pub spec fn cost_of_cover(contracts: [Contract], buyer: Int) -> Int {
+  contracts.sum(contract => if contract.buyer == buyer { contract.premium } else { 0 })
+}
+
+// Takes each premium from its buyer's purse, oldest first. Stops at one that the purse can't meet,
+// and returns its position.
+pub fn Cover.charge(self, edit purses: Amounts) -> Int? {
+  claim if result is none {
+    every seat in 0..seat_count {
+      purses[seat] == (old purses)[seat] - cost_of_cover(@contracts, seat)
+    }
+  } else {
+    any seat in 0..seat_count { (old purses)[seat] < cost_of_cover(@contracts, seat) }
+  }
+
+  for position, contract in @contracts {
+    invariant every seat in 0..seat_count {
+      purses[seat] == (old purses)[seat] - cost_of_cover(@contracts[..position], seat)
+    }
+
+    if purses[contract.buyer] < contract.premium { return position }
+    purses[contract.buyer] -= contract.premium
+  }
+
+  none
 }
 
 pub fn Cover.remove(edit self, position: Int) -> Contract { @contracts.remove(position) }

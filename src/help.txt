@@ -21,6 +21,8 @@ COVER
   to you. However often it does, that layer pays at most £200 a breakdown.
   Your spare cash is your cash plus your net premiums on all three shafts.
   Nobody may sign for a premium that's above their spare cash.
+  Premiums are netted as each shift starts. Cover that its buyer can't pay for
+  then lapses, and doesn't come back.
 
 RUIN
   An insurer that can't pay a bill is ruined and out of the game. What it can't

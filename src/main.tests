@@ -146,7 +146,7 @@ test "the figures add up in games with the rarer events" with scenarios {
   (answer, seed, event) = each(
     ("clerk", 2, "...and round those"),
     ("clerk", 17, "You are RUINED"),
-    ("clerk", 224, "so that cover lapses"),
+    ("clerk", 56, "so that cover lapses"),
     ("clerk", 130, "nobody wins"),
     ("clerk", 281, "share the win"),
     ("pass", 51, "Horrocks ruined, Murray ruined, Strutt ruined"),

@@ -1,9 +1,7 @@
 // All that's public, and every movement of money.
-import ./book {
-  Book, Quote, earnings, from_contracts, from_policies, insured_loss, is_absent, mill_loss,
-  policy_premiums,
-}
-import ./cover { Contract, Layer, as_buyer, as_seller, part_between }
+import arrays
+import ./book { Book, Quote, earnings, insured_loss, is_absent, mill_loss, policy_premiums }
+import ./cover { Contract, Layer, as_buyer, as_seller, cost_of_cover, part_between }
 import ./insurers { Amounts, Pounds, Seat, seat_count, seats }
 import ./mill { Frame, Outcome, Shaft, shaft_count }
 import ./settlement { Settlement, falls_short, settle }
@@ -125,8 +123,8 @@ pub fn Market.sign(edit self, request: Request, quote: Quote) {
   @books[Int(request.shaft)].cover.add(request.at(quote))
 }
 
-// Pays one shift's premiums, starting with the mill's. Returns the contracts that have lapsed
-// because their buyers couldn't pay.
+// Pays one shift's premiums, netted. Returns the contracts that have lapsed because their buyers
+// couldn't pay, in the order that they lapsed.
 pub fn Market.pay_premiums(edit self) -> List<(Shaft, Contract)> {
   // If everyone's spare cash is zero or more, no cover lapses.
   claim if every seat in seats { spare(old self, seat) >= 0 } {
@@ -144,71 +142,58 @@ pub fn Market.pay_premiums(edit self) -> List<(Shaft, Contract)> {
       and every contract in book.cover.contracts { (old @books)[at].cover.contracts.has(contract) }
   }
 
-  for shaft in Shaft.all { @pay_policies(shaft) }
-
-  var lapsed = List<(Shaft, Contract)>()
-  for shaft in Shaft.all {
-    for contract in @pay_contracts(shaft) { lapsed.push((shaft, contract)) }
-  }
-
+  lapsed = @lapse_unpaid_cover()
+  proof book.earnings_come_from_the_mill(@books[0])
+  proof book.earnings_come_from_the_mill(@books[1])
+  proof book.earnings_come_from_the_mill(@books[2])
+  @cash = arrays.map(seats, seat => Pounds(@spare_cash(seat)))
+  @mill_premiums += @books.sum(book => book.mill_premiums())
   lapsed
 }
 
-fn Market.pay_policies(edit self, shaft: Shaft) {
-  claim every seat in 0..seat_count {
-    @cash[seat] == (old @cash)[seat] + from_policies(@books[Int(shaft)].frames, seat)
-  }
-
-  claim @mill_premiums == old @mill_premiums + policy_premiums(@books[Int(shaft)])
-
-  for listing in @books[Int(shaft)].frames {
-    policy = listing.policy else continue
-    @cash[policy.seat] += policy.premium
-    @mill_premiums += policy.premium
-  }
-}
-
-// Goes through a shaft's contracts oldest first, and returns those that lapse.
-fn Market.pay_contracts(edit self, shaft: Shaft) -> List<Contract> {
-  claim every seat in 0..seat_count {
-    @cash[seat] == (old @cash)[seat] + from_contracts(@books[Int(shaft)].cover.contracts, seat)
+// A lapse leaves its seller with less, so the search starts again after each one.
+fn Market.lapse_unpaid_cover(edit self) -> List<(Shaft, Contract)> {
+  // Everyone can pay for the cover that's left.
+  claim every seat in seats { spare(self, seat) >= 0 }
+  claim if every seat in seats { spare(old self, seat) >= 0 } {
+    result.is_empty() and @books == old @books
   }
 
   claim every at, book in @books {
-    if at == Int(shaft) {
-      book.frames == (old @books)[at].frames and every contract in book.cover.contracts {
-        (old @books)[at].cover.contracts.has(contract)
-      }
-    } else {
-      book == (old @books)[at]
-    }
+    book.frames == (old @books)[at].frames
+      and every contract in book.cover.contracts { (old @books)[at].cover.contracts.has(contract) }
   }
 
-  var lapsed = List<Contract>(), position = 0
-  while @book(shaft).cover.contracts.get(position) is some(contract) {
-    invariant 0 <= position <= @books[Int(shaft)].cover.contracts.size
-    invariant every seat in 0..seat_count {
-      @cash[seat]
-        == (old @cash)[seat] + from_contracts(@books[Int(shaft)].cover.contracts[..position], seat)
-    }
-
-    if @pay_premium(contract) {
-      position += 1
-    } else {
-      lapsed.push(@books[Int(shaft)].cover.remove(position))
-    }
+  var lapsed = List<(Shaft, Contract)>()
+  while @first_unpaid() is some((shaft, position)) {
+    lapsed.push((shaft, @books[Int(shaft)].cover.remove(position)))
   }
 
   lapsed
 }
 
-fn Market.pay_premium(edit self, contract: Contract) -> Bool {
-  claim result == (contract.premium <= (old @cash)[contract.buyer])
+// What an insurer has at the bell to pay for cover: its cash and all the premiums that it's due.
+fn Market.purse(self, seat: Seat) -> Pounds {
+  claim result == spare(self, seat) + @books.sum(book => cost_of_cover(book.cover.contracts, seat))
 
-  if @cash[contract.buyer] < contract.premium { return false }
-  @cash[contract.buyer] -= contract.premium
-  @cash[contract.seller] += contract.premium
-  true
+  @cash[seat] + @books.sum(book => book.income(seat))
+}
+
+// Returns the shaft and position of the first contract whose premium its buyer's purse can't meet.
+fn Market.first_unpaid(self) -> (Shaft, Int)? {
+  claim (result is none) == every seat in seats { spare(self, seat) >= 0 }
+
+  var purses = arrays.map(seats, seat => @purse(seat))
+  for at, book in @books {
+    invariant every seat in 0..seat_count {
+      purses[seat]
+        == spare(self, seat) + @books[at..].sum(later => cost_of_cover(later.cover.contracts, seat))
+    }
+
+    if book.cover.charge(edit purses) is some(position) { return (Shaft.all[at], position) }
+  }
+
+  none
 }
 
 // Records a shaft's shift and pays for what stopped. An insurer that can't pay in full is ruined,
