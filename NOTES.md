@@ -12,10 +12,6 @@ SPEC.md is a short brief. These are the answers that the game takes for now.
   bill comes round. The next breakdown starts afresh.
 - **What is public?** Cash, opened bids and quotes, contracts and breakdowns. Only the frames'
   conditions, and who has inspected which, are secret.
-- **Should "Worst loss" allow for a seller that another shaft has just emptied?** It doesn't. The
-  clerk and the opponents take each shaft alone, with everyone's cash as it is now and no lapses. With
-  `yes clerk | tmp/main --seed 401`, you're shown a worst loss of £450 on shaft B and lose £759. The
-  alternative is to forecast the whole shift, which would be slower and would change every price.
 
 ## Rules that must always hold
 1. What the insurers finally bear, plus what goes unpaid, is exactly what the mill lost.
@@ -50,6 +46,8 @@ src/help.txt gives the main rules of play. This is the fine print.
   spare and asked again, on the same call.
 - The clerk's and the opponents' figures for their own losses suppose that they pay every bill in
   full, so a worst loss can be more than you have.
+- Those figures, "Worst loss" among them, take one shaft at a time, with everyone's cash as it is now
+  and no lapses.
 - Opponents learn from snaps and quiet shifts, but draw no conclusions from anyone's prices.
 - Premiums are netted at the bell. An insurer's purse is its cash, plus the mill's premiums, plus
   those of all the cover that it has sold and that hasn't lapsed. Each contract's premium is taken

@@ -31,6 +31,8 @@ RUIN
 YOUR CLERK
   The clerk works out averages from your inspections and the snaps so far, but
   never wonders why a rival bids so high, or is so keen to buy. You should.
+  Its "Worst loss" takes one shaft at a time. The loss can be larger if cover
+  lapses, or if a seller runs out of cash on another shaft.
 
 AT ANY QUESTION
   mill       the frames, the odds and who insures what

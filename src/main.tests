@@ -56,6 +56,14 @@ test "looking things up shows only your own inspections, and doesn't use up a tu
   expect looked_up.count("  ?  ") == 9
 }
 
+test "the help tells of spare cash, lapses and losses beyond the worst" with scenarios {
+  help = transcript("--seed 1", "help\n").replace("\n  ", " ")
+  expect help.contains("spare cash is your cash plus your net premiums on all three shafts.")
+  expect help.contains("Nobody may sign for a premium that's above their spare cash.")
+  expect help.contains("Cover that its buyer can't pay for then lapses")
+  expect help.contains("larger if cover lapses, or if a seller runs out of cash on another shaft.")
+}
+
 // Trades with no conversation. Every seat decides from its own view, and yours as the clerk would.
 // Returns the lines that announce what was decided.
 fn trade_in_silence(edit game: Game) -> List<Text> {
