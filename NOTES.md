@@ -1,17 +1,7 @@
 # Notes
 
 ## Open questions
-SPEC.md is a short brief. These are the answers that the game takes for now.
-
-- **What is the "unpaid remainder"?** What the mill doesn't get: the claims that a frame's own
-  insurer can't meet, and the loss on any frame that nobody bid for. What a seller of cover can't
-  pay goes back to the buyer, and not straight to the mill.
-- **What does a layer measure?** All that its buyer is billed for one breakdown of one shaft,
-  including bills under cover that the buyer has sold. That is what lets cover run in a circle.
-- **Is a limit for one breakdown or for the whole game?** For one breakdown, however many times the
-  bill comes round. The next breakdown starts afresh.
-- **What is public?** Cash, opened bids and quotes, contracts and breakdowns. Only the frames'
-  conditions, and who has inspected which, are secret.
+None.
 
 ## Rules that must always hold
 1. What the insurers finally bear, plus what goes unpaid, is exactly what the mill lost.
@@ -29,6 +19,15 @@ SPEC.md is a short brief. These are the answers that the game takes for now.
 ## Other rules
 src/help.txt gives the main rules of play. This is the fine print.
 
+- The "unpaid remainder" is what the mill doesn't get: the claims that a frame's own insurer can't
+  meet, and the loss on any frame that nobody bid for. What a seller of cover can't pay goes back to
+  the buyer, and not straight to the mill.
+- A layer measures all that its buyer is billed for one breakdown of one shaft, including bills under
+  cover that the buyer has sold. That is what lets cover run in a circle.
+- A limit is for one breakdown, however many times the bill comes round. The next breakdown starts
+  afresh.
+- Cash, opened bids and quotes, contracts and breakdowns are public. Only the frames' conditions, and
+  who has inspected which, are secret.
 - Everyone starts with £600. A frame is worth £100 to £300.
 - Two insurers may have inspected the same frame. A breakdown doesn't change a frame's condition.
 - The first turn moves round the table each day, and whoever is earlier in the turn wins a tied bid.
