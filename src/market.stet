@@ -1,5 +1,4 @@
 // All that's public, and every movement of money.
-import arrays
 import ./book { Book, Quote, earnings, insured_loss, is_absent, mill_loss, policy_premiums }
 import ./cover { Contract, Layer, as_buyer, as_seller, cost_of_cover, part_between }
 import ./insurers { Amounts, Pounds, Seat, seat_count, seats }
@@ -146,7 +145,9 @@ pub fn Market.pay_premiums(edit self) -> List<(Shaft, Contract)> {
   proof book.earnings_come_from_the_mill(@books[0])
   proof book.earnings_come_from_the_mill(@books[1])
   proof book.earnings_come_from_the_mill(@books[2])
-  @cash = arrays.map(seats, seat => Pounds(@spare_cash(seat)))
+  var left: Amounts = [0; seat_count]
+  for seat in 0..seat_count { left[seat] = @spare_cash(seat) }
+  @cash = left
   @mill_premiums += @books.sum(book => book.mill_premiums())
   lapsed
 }
@@ -183,7 +184,8 @@ fn Market.purse(self, seat: Seat) -> Pounds {
 fn Market.first_unpaid(self) -> (Shaft, Int)? {
   claim (result is none) == every seat in seats { spare(self, seat) >= 0 }
 
-  var purses = arrays.map(seats, seat => @purse(seat))
+  var purses: Amounts = [0; seat_count]
+  for seat in 0..seat_count { purses[seat] = @purse(seat) }
   for at, book in @books {
     invariant every seat in 0..seat_count {
       purses[seat]
