@@ -1,7 +1,11 @@
 # Notes
 
 ## Open questions
-None.
+- Is "buying cover never raises anyone's levy" meant of levies as things stand? I took it so, since a
+  lapse can raise one at the bell. Say that you sign on shaft A with the last of your spare cash, and
+  someone who owes you a premium then can't pay. Your cover on shaft C may lapse where it would have
+  been paid for, and your levy on C goes up. To stop that, spare cash or the order of lapses would
+  have to change.
 
 ## Rules that must always hold
 1. What the insurers finally bear, plus what goes unpaid, is exactly what the mill lost.
@@ -15,6 +19,11 @@ None.
 8. Nobody signs for a premium that's above their spare cash.
 9. If everyone's spare cash is zero or more at the bell, no cover lapses.
 10. Paying premiums never makes or destroys money, and leaves nobody below £0.
+11. An insurer pays, for each shaft, exactly half of what it keeps there above £300, or all the cash
+    that it has left. A levy never ruins anyone.
+12. Buying cover never raises anyone's levy, and selling it never changes the seller's.
+13. The insurers' total cash changes only by the mill's premiums, the losses that they bear and the
+    levies that they pay.
 
 ## Other rules
 src/help.txt gives the main rules of play. This is the fine print.
@@ -46,13 +55,26 @@ src/help.txt gives the main rules of play. This is the fine print.
 - The clerk's and the opponents' figures for their own losses suppose that they pay every bill in
   full, so a worst loss can be more than you have.
 - Those figures, "Worst loss" among them, take one shaft at a time, with everyone's cash as it is now
-  and no lapses.
+  and no lapses. They leave out levies.
 - Opponents learn from snaps and quiet shifts, but draw no conclusions from anyone's prices.
 - Premiums are netted at the bell. An insurer's purse is its cash, plus the mill's premiums, plus
   those of all the cover that it has sold and that hasn't lapsed. Each contract's premium is taken
   from its buyer's purse, on shafts A, B and C, oldest first. The first that the purse can't meet
   lapses, and it all starts again without that one, until all that are left can be paid.
 - A lapse is final. Lapses are told in the order that they happen.
+- What an insurer keeps on a shaft is the whole value of the frames that it insures there, less each
+  part of that amount which lies in a layer that it has bought there. A seller's cash plays no part,
+  and nor does cover that the insurer has sold.
+- Levies are paid after the premiums and lapses, and before any shaft runs: on shafts A, B and C, and
+  on each in the order of the "Cash:" line. Each one that's due is told, even if none of it is paid.
+- A levy isn't a bill. What an insurer can't pay of one is forgiven, and isn't part of the mill's
+  unpaid loss. Net premiums and spare cash leave levies out.
+- The tables show the levy that's due as things stand, even if the insurer couldn't pay it all, or its
+  cover is about to lapse.
+- When the clerk or an opponent bids, picks a layer or chooses a seller, it counts the change in that
+  same figure for one shift, pound for pound, before any markup. A bid supposes that it wins that
+  frame alone. Levies play no part in their quotes.
+- The reminder of the levy comes before each question for bids, but not when that's asked again.
 - All of a shaft's snaps in one shift are one breakdown. Shafts are settled in the order A, B, C.
 - An insurer that's short pays the mill first, and then its contracts, oldest first. Its own cover
   still pays on all that it was billed.
