@@ -1,5 +1,5 @@
 // The public record of one shaft: its frames, who insures them, and the cover that's been traded.
-import ./cover { Contract, Cover, cost_of_cover, is_party }
+import ./cover { Contract, Cover, cost_of_cover, is_party, part_between }
 import ./insurers { Pounds, Seat, seat_count }
 import ./mill { Outcome, frames_per_shaft }
 import ./settlement { Bill }
@@ -124,6 +124,40 @@ pub fn Book.mill_premiums(self) -> Pounds {
 pub proof fn earnings_come_from_the_mill(book: Book) {
   claim earnings(book, 0) + earnings(book, 1) + earnings(book, 2) + earnings(book, 3)
     == policy_premiums(book)
+}
+
+// What an insurer may keep on a shaft with no levy.
+pub const levy_allowance = 300
+
+// The whole value of an insurer's frames, less each part of that amount in a layer that it bought.
+pub spec fn kept_risk(book: Book, seat: Int) -> Int {
+  insured = book.frames.sum(listing => if is_insured_by(listing, seat) { listing.value } else { 0 })
+  insured - book.cover.contracts.sum(contract => {
+    if contract.buyer == seat { part_between(contract.layer, insured) } else { 0 }
+  })
+}
+
+pub spec fn levy_due(book: Book, seat: Int) -> Int { max(kept_risk(book, seat) - 300, 0) / 2 }
+
+pub fn Book.insured_value(self, seat: Seat) -> Pounds {
+  @frames.sum(listing => if listing.policy?.seat == seat { listing.value } else { 0 })
+}
+
+pub fn Book.kept(self, seat: Seat) -> Pounds {
+  claim result == kept_risk(self, seat)
+
+  insured = @insured_value(seat)
+  insured - @cover.contracts.sum(contract => {
+    if contract.buyer == seat { contract.layer.share_of(insured) } else { 0 }
+  })
+}
+
+// What an insurer owes the mill each shift for this shaft, whether or not it can pay. Frames and
+// layers go in steps of £50, so the half is a whole number of pounds.
+pub fn Book.levy(self, seat: Seat) -> Pounds {
+  claim result == levy_due(self, seat)
+
+  max(@kept(seat) - levy_allowance, 0) / 2
 }
 
 pub fn Book.record(edit self, outcome: Outcome) {

@@ -1,5 +1,7 @@
 // All that's public, and every movement of money.
-import ./book { Book, Quote, earnings, insured_loss, is_absent, mill_loss, policy_premiums }
+import ./book {
+  Book, Quote, earnings, insured_loss, is_absent, levy_due, mill_loss, policy_premiums,
+}
 import ./cover { Contract, Layer, as_buyer, as_seller, cost_of_cover, part_between }
 import ./insurers { Amounts, Pounds, Seat, seat_count, seats }
 import ./mill { Frame, Outcome, Shaft, shaft_count }
@@ -118,6 +120,14 @@ pub fn Market.sign(edit self, request: Request, quote: Quote) {
       },
     ]
   claim @cash == old @cash
+
+  // It raises nobody's levy on any shaft, and changes none but the buyer's.
+  claim every at, before in old @books {
+    every seat in 0..seat_count {
+      levy_due(@books[at], seat) <= levy_due(before, seat)
+        and (seat == request.buyer or levy_due(@books[at], seat) == levy_due(before, seat))
+    }
+  }
 
   @books[Int(request.shaft)].cover.add(request.at(quote))
 }

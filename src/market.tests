@@ -1,5 +1,6 @@
 import ./fixtures { Small, amounts, empty_market, first_jams, first_snaps, insure, ruin }
 import ./game { Shift }
+import ./mill { Place }
 import ./story
 
 fn on_shaft_a(buyer: Seat, from: Pounds, to: Pounds) -> Request {
@@ -183,4 +184,29 @@ test "a ruined insurer doesn't share the win with one that has no cash left" {
   insure(edit market, :b, [2, 2, 2])
   _ = market.pay_for(:b, first_jams)
   expect market.cash == [0, 0, 0, 0] and market.leaders() == [2]
+}
+
+// Gives an insurer some of a shaft's frames, at £10 a shift each. Their values are £100 to £400.
+fn insure_places(edit market: Market, seat: Seat, shaft: Shaft, places: [Place]) {
+  for place in places {
+    _ = market.award(Frame { shaft, place }, [Quote { seat, premium: 10 }])
+  }
+}
+
+test "what you keep depends only on your own frames and the layers that you bought there" {
+  (layers, kept, due): (List<(Pounds, Pounds)>, Pounds, Pounds) =
+    each(([(0, 500)], 300, 0), ([(0, 450)], 350, 25), ([(0, 100), (700, 1000)], 600, 150))
+  var market = market_of([600, each(600, 0), 600, 600], [])
+  insure_places(edit market, 0, :a, [0, 2, 3])
+  quote = Quote { seat: 1, premium: 5 }
+  for (from, to) in layers { market.sign(on_shaft_a(0, from, to), quote) }
+  if each(false, true) {
+    market.sign(on_shaft_a(2, 0, 500), Quote { seat: 0, premium: 5 })
+  }
+
+  if each(false, true) {
+    market.sign(Request { ..on_shaft_a(0, 0, 500), shaft: :b }, quote)
+  }
+
+  expect (market.book(:a).kept(0), market.book(:a).levy(0)) == (kept, due)
 }
