@@ -19,7 +19,7 @@ type Ledger {
   quotes: Text? = none,       // The quotes that have been opened for that call.
   offered: List<Text> = [],   // The frames that were put up for bids this morning.
   turns: List<Text> = [],     // Whoever has had a turn to buy cover today, once for each call.
-  lapses: List<Text> = [],    // The lapses that the game has yet to announce.
+  notices: List<Text> = [],   // The lapses and levies that the game has yet to announce.
   shafts: List<Text> = [],    // The shafts that have run in this shift, in order.
   stopped: List<Frame> = [],  // The frames and the journey of the latest breakdown.
   legs: List<Leg> = [],
@@ -27,6 +27,7 @@ type Ledger {
   premiums: Int = 0,
   borne: Int = 0,
   unpaid: Int = 0,
+  levies: Int = 0,
 }
 
 pub fn audit(printed: Str) {
@@ -123,8 +124,10 @@ fn Ledger.read_shift(edit self, line: Str, words: [Text]) {
       @check_tenders()
       @check_turns()
       @pay_premiums()
+      @pay_levies()
     }
-    [.., "cover", "lapses"] => expect @lapses.remove(0) == line
+    [.., "cover", "lapses"] | [_, "keep" | "keeps", _, "on", "shaft", ..] =>
+      expect @notices.remove(0) == line and @shafts.is_empty()
     ["Shaft", shaft, "hums", ..] => @shafts.push(shaft)
     ["SNAP!", ..] => {
       shaft = words[(words.find("Shaft") else panic("no shaft is named")) + 1]
@@ -209,9 +212,48 @@ fn Ledger.pay_premiums(edit self) {
 
     deal = @deals.remove(at)
     (from, to) = ends_of(deal.layer)
-    @lapses.push(
+    @notices.push(
       "{deal.buyer} can't pay for £{from.with_commas()}-£{to.with_commas()} of shaft {deal.shaft}, so that cover lapses."
     )
+  }
+}
+
+fn Ledger.insured(self, name: Str, shaft: Str) -> Int {
+  @frames
+    .filter_map((label, frame) => {
+      if label.starts_with(shaft) and frame.insurer == name { frame.value } else { none }
+    })
+    .sum()
+}
+
+// Counts the £50 slices of an insurer's frames that none of its layers holds.
+fn Ledger.kept(self, name: Str, shaft: Str) -> Int {
+  bought = @deals.filter(deal => deal.buyer == name and deal.shaft == shaft)
+  layers = bought.map(deal => ends_of(deal.layer))
+  var kept = 0
+  for slice in 0..@insured(name, shaft) by 50 {
+    if not layers.any(((from, to)) => from <= slice < to) { kept += 50 }
+  }
+
+  kept
+}
+
+fn Ledger.levy(self, name: Str, shaft: Str) -> Int { max(@kept(name, shaft) / 2 - 150, 0) }
+
+fn Ledger.pay_levies(edit self) {
+  for shaft in ["A", "B", "C"] {
+    for name in insurers {
+      due = @levy(name, shaft)
+      if due == 0 { continue }
+
+      paid = min(due, @cash.get(name) else panic("a ruined insurer has frames"))
+      @pay(name, -paid)
+      @levies += paid
+      s = if name == "You" { "" } else { "s" }
+      amount = if paid < due { "£{paid} of a £{due} levy" } else { "a levy of £{due}" }
+      kept = @kept(name, shaft).with_commas()
+      @notices.push("{name} keep{s} £{kept} on shaft {shaft}, and pay{s} {amount}.")
+    }
   }
 }
 
@@ -272,7 +314,7 @@ fn Ledger.wind_up(edit self, name: Str) {
 fn Ledger.read_totals(edit self, words: [Text]) {
   match words {
     ["===", heading, ..] => {
-      expect @defaulters.is_empty() and @lapses.is_empty()
+      expect @defaulters.is_empty() and @notices.is_empty()
       expect @shafts.join("") == "ABC".first_bytes(@day)
       expect (heading == "The") == (@day == 6 or not @cash.has("You") or @cash.size == 1)
       @shafts = []
@@ -287,6 +329,7 @@ fn Ledger.read_totals(edit self, words: [Text]) {
       expect (pounds(paid), pounds(lost)) == (@premiums, @borne + @unpaid)
     ["Insurers", "bore", borne, .., unpaid, "went", "unpaid"] =>
       expect (pounds(borne), pounds(unpaid)) == (@borne, @unpaid)
+    ["The", "mill", "took", taken, "in", "levies"] => expect pounds(taken) == @levies
     [_, "wins" | "win!"] | [.., "nobody", "wins"] | [.., "share", "the", "win"] => {
       most = @cash.values().max()
       expect insurers.all(name => words.has(name) == (@cash.has(name) and @cash.get(name) == most))

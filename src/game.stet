@@ -3,7 +3,7 @@ import random { Rng }
 import ./book { Book, Quote, is_absent }
 import ./cover { Contract }
 import ./insurers { Pounds, Seat, seat_count, seats, you }
-import ./market { Market, Request, is_wound_up, layer_step, spare }
+import ./market { Levy, Market, Request, is_wound_up, layer_step, spare }
 import ./mill { Frame, Outcome, Shaft, frames_per_shaft }
 import ./pricing { View }
 import ./secrets { Secrets }
@@ -180,7 +180,12 @@ pub fn Game.sign(edit self, request: Request, quote: Quote) {
 
 pub data Run { shaft: Shaft, outcome: Outcome, bill: Bill, settled: Settlement }
 
-pub data Shift { lapsed: List<(Shaft, Contract)>, runs: List<Run>, ruined: List<Seat> }
+pub data Shift {
+  lapsed: List<(Shaft, Contract)>,
+  levies: List<Levy>,
+  runs: List<Run>,
+  ruined: List<Seat>,
+}
 
 pub fn Game.work_shift(edit self) -> Shift {
   require not @is_over()
@@ -188,6 +193,11 @@ pub fn Game.work_shift(edit self) -> Shift {
   claim every seat in seats {
     result.ruined.has(seat) == (@market.is_ruined[seat] and not (old @market).is_ruined[seat])
   }
+
+  // Levies are paid once, after the premiums and lapses, and before any shaft runs.
+  claim Market.pay_levies.calls.size == 1
+  claim before Market.pay_levies(_) { Market.pay_premiums called }
+  claim before Market.pay_for(_, _, _) { Market.pay_levies called }
 
   standing = @market.standing()
   lapsed = @market.pay_premiums()
@@ -206,6 +216,7 @@ pub fn Game.work_shift(edit self) -> Shift {
     book.the_absent_earn_nothing(@market.books[2], seat)
   }
 
+  levies = @market.pay_levies()
   var runs = List<Run>()
   for shaft in @running_shafts() {
     invariant every seat in 0..seat_count {
@@ -229,5 +240,5 @@ pub fn Game.work_shift(edit self) -> Shift {
   }
 
   @day += 1
-  Shift { lapsed, runs, ruined }
+  Shift { lapsed, levies, runs, ruined }
 }

@@ -1,4 +1,5 @@
 import ./fixtures { empty_market, insure, ruin }
+import ./story
 
 // Makes the morning's deals, with your seat played like the others.
 fn trade(edit game: Game) {
@@ -115,4 +116,31 @@ test "everyone starts with £600, and frames are worth £100 to £300 in steps o
   }
 
   expect values.keys().sorted() == [100, 150, 200, 250, 300]
+}
+
+test "whoever is short of its levies pays all that it has, and the rest is forgiven" {
+  var market = empty_market()
+  insure(edit market, :a, [you])
+  for _ in 0..5 { _ = market.pay_for(:a, fixtures.first_snaps) }
+
+  // You're down to £100, and these bring that up to £140.
+  insure(edit market, :a, [you, 1, 2, you])
+  insure(edit market, :b, [1, 2, you, you])
+  _ = market.award(Frame { shaft: :c, place: 3 }, [Quote { seat: you, premium: 0 }])
+
+  var game = Game { ..Game(4), market, day: 2 }
+  expect story.of_shift(game.work_shift())[1..].filter(line => line != "") == [
+    "You keep £500 on shaft A, and pay a levy of £100.",
+    "You keep £700 on shaft B, and pay £40 of a £200 levy.",
+    "You keep £400 on shaft C, and pay £0 of a £50 levy.",
+    "Shaft A hums all shift.",
+    "Shaft B hums all shift.",
+    "Shaft C hums all shift.",
+  ]
+  expect game.market.cash[you] == 0 and not game.market.is_ruined[you]
+  expect (game.market.levies, game.market.unpaid) == (140, 0)
+
+  // Nothing is carried over to the next shift.
+  expect game.work_shift().levies.map(levy => (levy.due, levy.paid))
+    == [(100, 40), (200, 0), (50, 0)]
 }

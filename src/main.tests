@@ -36,8 +36,8 @@ test "you can buy a layer and sell one, and each premium changes hands" with sce
   expect printed.contains("You sign with Horrocks at £65 a shift.")
   expect printed.contains("Horrocks signs with you at £1 a shift.")
 
-  // 600 + 77 + 77 + 43 + 42 - 65 + 1
-  expect printed.contains("hums all shift.\n\n=== Tuesday: shift 2 of 6 ===\nCash: You £775,")
+  // 600 + 77 + 77 + 43 + 42 - 65 + 1, less a levy of 125 on the 550 that you keep
+  expect printed.contains("hums all shift.\n\n=== Tuesday: shift 2 of 6 ===\nCash: You £650,")
 }
 
 test "you get three calls for quotes a day, even if you take none of them" with scenarios {
@@ -106,7 +106,7 @@ test "at the terminal, every insurer decides as it would from its own view alone
 }
 
 test "cover is kept if the premiums due in the same shift pay for it" with scenarios {
-  var game = Game(382)
+  var game = Game(195)
   for day in 0..5 {
     if day > 0 { _ = game.work_shift() }
     _ = trade_in_silence(edit game)
@@ -114,8 +114,8 @@ test "cover is kept if the premiums due in the same shift pay for it" with scena
 
   var on_friday = copy game.market
   expect on_friday.pay_premiums() == []
-  expect on_friday.cash == [4, 728, 1342, 1871]
-  expect not transcript("--seed 382", "clerk\n".repeat(100)).contains("lapses")
+  expect on_friday.cash == [13, 862, 816, 1783]
+  expect not transcript("--seed 195", "clerk\n".repeat(100)).contains("lapses")
 }
 
 const babble = [
@@ -154,11 +154,12 @@ test "the figures add up in games with the rarer events" with scenarios {
   (answer, seed, event) = each(
     ("clerk", 2, "...and round those"),
     ("clerk", 17, "You are RUINED"),
-    ("clerk", 56, "so that cover lapses"),
+    ("clerk", 8, "so that cover lapses"),
+    ("clerk", 76, " of a £"),
     ("clerk", 130, "nobody wins"),
-    ("clerk", 281, "share the win"),
+    ("clerk", 128, "share the win"),
     ("pass", 51, "Horrocks ruined, Murray ruined, Strutt ruined"),
-    ("pass", 60, "not insured"),
+    ("pass", 66, "not insured"),
   )
   printed = transcript("--seed {seed}", "{answer}\n".repeat(100))
   expect printed.contains(event)
@@ -166,27 +167,38 @@ test "the figures add up in games with the rarer events" with scenarios {
 }
 
 test "an opponent keeps a risk if it can't pay for any of the quotes" with scenarios {
-  wednesday = try transcript("--seed 224", "clerk\n".repeat(100)).cut_text("=== Wednesday").1
-  call = try wednesday.cut_text("Strutt wants cover for £50-£700 of its bills from shaft B.\n").1
+  wednesday = try transcript("--seed 8", "clerk\n".repeat(100)).cut_text("=== Wednesday").1
+  call = try wednesday.cut_text("Murray wants cover for £250-£600 of its bills from shaft A.\n").1
   expect call.lines()[3..5]
-    == ["Quotes: Murray £433, You £417, Horrocks £492", "Strutt keeps the risk."]
+    == ["Quotes: Strutt £162, You £148, Horrocks £201", "Murray keeps the risk."]
 }
 
 test "a seller that you can't afford is refused, and you choose again on that call" with scenarios {
-  printed = transcript("--seed 1021", "clerk\n".repeat(26) + "horrocks\nstrutt\n")
+  printed = transcript("--seed 195", "clerk\n".repeat(18) + "horrocks\nstrutt\n")
   thursday = try printed.cut_text("=== Thursday").1
-  call = try thursday.cut_text("Quotes for £0-£100 of your bills from shaft B:\n").1
+  call = try thursday.cut_text("Quotes for £0-£200 of your bills from shaft C:\n").1
   expect call.lines().first_items(11).join("\n") == """
       Seller    Its cash  Premium  Your average loss  Your worst
-      Strutt        £238      £12                £43        £150
-      Horrocks      £554      £51                £14         £50
-      Murray        £676      £64                £14         £50
-      (nobody)                                   £46        £150
-    > A seller's name, clerk (passes) or pass?
-    You can't afford £51 a shift: you have £41 to spare.
-    > A seller's name, clerk (passes) or pass?
-    You sign with Strutt at £12 a shift.
+      Strutt        £715      £29                 £0          £0
+      Horrocks      £694      £84                 £0          £0
+      Murray        £690      £78                 £0          £0
+      (nobody)                                   £55        £200
+    > A seller's name, clerk (takes Strutt) or pass?
+    You can't afford £84 a shift: you have £46 to spare.
+    > A seller's name, clerk (takes Strutt) or pass?
+    You sign with Strutt at £29 a shift.
 
     Your turn to buy cover, with 1 call for quotes left today.
     """
+}
+
+test "a levy is paid before the shaft runs, and the reckoning counts it" with scenarios {
+  printed = transcript("--seed 1", "1 1 1 1\npass\n")
+  expect printed.contains("take up.\nYou keep £800 on shaft A, and pay a levy of £250.\n\nSNAP!")
+  expect printed.contains("At rest: You £354 + unpaid £446 = £800\n")
+  expect printed.contains("""
+    The mill paid £4 in premiums and lost £800.
+    Insurers bore £354 of that, and £446 went unpaid.
+    The mill took £250 in levies.
+    """)
 }

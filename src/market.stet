@@ -20,10 +20,12 @@ pub type Market {
   pub readonly mill_premiums: Int = 0,
   pub readonly mill_losses: Int = 0,
   pub readonly unpaid: Int = 0,
+  pub readonly levies: Int = 0,  // What was paid, without what was forgiven.
 }
-  // Money only enters as the mill's premiums, and only leaves as the part of its losses that's
-  // paid.
-  claim @cash.sum() == seat_count * starting_cash + @mill_premiums - (@mill_losses - @unpaid)
+  // Money only enters as the mill's premiums, and only leaves as levies and the part of its losses
+  // that's paid.
+  claim @cash.sum()
+    == seat_count * starting_cash + @mill_premiums - (@mill_losses - @unpaid) - @levies
 
 pub fn Market.new(take books: [Book; shaft_count]) -> Market { Market { books } }
 
@@ -206,6 +208,36 @@ fn Market.first_unpaid(self) -> (Shaft, Int)? {
   }
 
   none
+}
+
+// One insurer's levy on one shaft, for one shift.
+pub data Levy { shaft: Shaft, seat: Seat, kept: Pounds, due: Pounds, paid: Pounds }
+
+// Takes one shift's levies, and returns those that were due, in the order of paying. Whoever is
+// short pays all that it has, and the rest is forgiven.
+pub fn Market.pay_levies(edit self) -> List<Levy> {
+  // Each insurer pays its levies on all three shafts, or all the cash that it has.
+  claim every seat in 0..seat_count {
+    @cash[seat] == max((old @cash)[seat] - @books.sum(book => levy_due(book, seat)), 0)
+  }
+
+  // Nobody is ruined, no business ends, and nothing is added to the mill's unpaid loss.
+  claim identical(self, Market { ..old self, cash: @cash, levies: @levies })
+
+  var levies = List<Levy>()
+  for at, book in @books {
+    for seat in seats {
+      due = book.levy(seat)
+      if due == 0 { continue }
+
+      paid = min(due, @cash[seat])
+      @cash[seat] -= paid
+      @levies += paid
+      levies.push(Levy { shaft: Shaft.all[at], seat, kept: book.kept(seat), due, paid })
+    }
+  }
+
+  levies
 }
 
 // Records a shaft's shift and pays for what stopped. An insurer that can't pay in full is ruined,

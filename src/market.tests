@@ -21,6 +21,12 @@ fn market_of(cash: Amounts, debts: [Debt]) -> Market {
   Market { books, cash, mill_losses: seat_count * starting_cash - cash.sum() }
 }
 
+// Pays a shift's premiums and levies, and returns what's told of them.
+fn ring_bell(edit market: Market) -> List<Text> {
+  lapsed = market.pay_premiums()
+  copy story.of_shift(Shift { lapsed, levies: market.pay_levies(), runs: [], ruined: [] })[1..]
+}
+
 test "the first of the lowest bids wins, unless it's above the frame's value" {
   var market = empty_market()
   frame = Frame { shaft: :a, place: 0 }
@@ -115,7 +121,7 @@ test "a premium from a later shaft pays for cover on an earlier one" {
 
 test "a lapse that leaves its seller short is told before the lapse that it causes" {
   var market = market_of([0, 600, 600, 49], [(0, 2, 50, :a), (3, 0, 50, :c)])
-  expect story.of_shift(Shift { lapsed: market.pay_premiums(), runs: [], ruined: [] })[1..] == [
+  expect ring_bell(edit market) == [
     "Strutt can't pay for £50-£100 of shaft C, so that cover lapses.",
     "You can't pay for £0-£50 of shaft A, so that cover lapses.",
   ]
@@ -209,4 +215,43 @@ test "what you keep depends only on your own frames and the layers that you boug
   }
 
   expect (market.book(:a).kept(0), market.book(:a).levy(0)) == (kept, due)
+  expect market.pay_levies().map(levy => levy.paid) == if due == 0 { [] } else { [due] }
+}
+
+test "levies are paid shaft by shaft, and on each in the order of the seats" {
+  var market = empty_market()
+  insure(edit market, :b, [2, 0, 0, 2])
+  insure(edit market, :a, [3, 1, 3, 1])
+  expect ring_bell(edit market) == [
+    "Horrocks keeps £600 on shaft A, and pays a levy of £150.",
+    "Strutt keeps £400 on shaft A, and pays a levy of £50.",
+    "You keep £500 on shaft B, and pay a levy of £100.",
+    "Murray keeps £500 on shaft B, and pays a levy of £100.",
+  ]
+  expect (market.cash, market.levies) == ([520, 470, 520, 570], 400)
+}
+
+test "cover that has just lapsed doesn't lower a levy" {
+  var market = market_of([600, 600, 0, 600], [])
+  for place in [Place(1), 3] {
+    _ = market.award(Frame { shaft: :a, place }, [Quote { seat: 2, premium: 20 }])
+  }
+
+  layer = Layer { from: 300, to: 600 }
+  market.books[0].cover.add(Contract { buyer: 2, seller: 3, layer, premium: 50 })
+  expect (market.book(:a).kept(2), market.book(:a).levy(2)) == (300, 0)
+  expect ring_bell(edit market) == [
+    "Murray can't pay for £300-£600 of shaft A, so that cover lapses.",
+    "Murray keeps £600 on shaft A, and pays £40 of a £150 levy.",
+  ]
+  expect market.cash == [600, 600, 0, 600]
+}
+
+test "a levy never takes the money for that shift's cover" {
+  var market = market_of([30, 600, 600, 600], [])
+  insure_places(edit market, 0, :a, [0, 2, 3])
+  expect market.spare_cash(0) == 60
+  market.sign(on_shaft_a(0, 300, 550), Quote { seat: 1, premium: 60 })
+  expect ring_bell(edit market) == ["You keep £550 on shaft A, and pay £0 of a £125 levy."]
+  expect market.cash == [0, 660, 600, 600]
 }

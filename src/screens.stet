@@ -155,6 +155,7 @@ pub fn reckoning(market: Market) -> List<Text> {
     "=== The reckoning ===",
     "The mill paid {money(market.mill_premiums)} in premiums and lost {money(market.mill_losses)}.",
     "Insurers bore {money(borne)} of that, and {money(market.unpaid)} went unpaid.",
+    "The mill took {money(market.levies)} in levies.",
     cash(market),
     verdict(market),
   ]

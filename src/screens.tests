@@ -111,6 +111,7 @@ test "the reckoning keeps what the insurers bore apart from what went unpaid" {
     === The reckoning ===
     The mill paid £20 in premiums and lost £1,000.
     Insurers bore £600 of that, and £400 went unpaid.
+    The mill took £0 in levies.
     Cash: You £600, Horrocks ruined, Murray £620, Strutt £600
     Murray wins.
     """

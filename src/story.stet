@@ -2,8 +2,9 @@
 import ./game { Run, Shift }
 import ./insurers { seats, you }
 import ./journey { Journey }
+import ./market { Levy }
 import ./mill { Frame }
-import ./words { columns, listed, money, name, span }
+import ./words { columns, does, listed, money, name, span }
 
 // A line of the journey: part of the bill goes from one party to another.
 data Leg { from: Text, to: Text, amount: Int, reason: Text }
@@ -20,6 +21,7 @@ pub fn of_shift(shift: Shift) -> List<Text> {
     )
   }
 
+  lines.append(shift.levies.map(of_levy))
   for run in shift.runs { lines.append([""] + of_run(run)) }
   for seat in shift.ruined {
     lines.push("")
@@ -33,6 +35,17 @@ pub fn of_shift(shift: Shift) -> List<Text> {
   }
 
   lines
+}
+
+fn of_levy(levy: Levy) -> Text {
+  pays = if levy.seat == you { "pay" } else { "pays" }
+  amount = if levy.paid == levy.due {
+    "a levy of {money(levy.due)}"
+  } else {
+    "{money(levy.paid)} of a {money(levy.due)} levy"
+  }
+
+  "{does(levy.seat, "keep")} {money(levy.kept)} on shaft {levy.shaft.letter}, and {pays} {amount}."
 }
 
 fn of_run(run: Run) -> List<Text> {
