@@ -106,7 +106,7 @@ test "at the terminal, every insurer decides as it would from its own view alone
 }
 
 test "cover is kept if the premiums due in the same shift pay for it" with scenarios {
-  var game = Game(195)
+  var game = Game(130)
   for day in 0..5 {
     if day > 0 { _ = game.work_shift() }
     _ = trade_in_silence(edit game)
@@ -114,8 +114,8 @@ test "cover is kept if the premiums due in the same shift pay for it" with scena
 
   var on_friday = copy game.market
   expect on_friday.pay_premiums() == []
-  expect on_friday.cash == [13, 862, 816, 1783]
-  expect not transcript("--seed 195", "clerk\n".repeat(100)).contains("lapses")
+  expect on_friday.cash == [1197, 52, 1512, 0]
+  expect not transcript("--seed 130", "clerk\n".repeat(100)).contains("lapses")
 }
 
 const babble = [
@@ -153,13 +153,13 @@ test "the figures add up in games with the rarer events" with scenarios {
   set_time_limit(300s)
   (answer, seed, event) = each(
     ("clerk", 2, "...and round those"),
-    ("clerk", 17, "You are RUINED"),
-    ("clerk", 8, "so that cover lapses"),
-    ("clerk", 76, " of a £"),
-    ("clerk", 130, "nobody wins"),
-    ("clerk", 128, "share the win"),
+    ("clerk", 16, "You are RUINED"),
+    ("clerk", 36, "so that cover lapses"),
+    ("clerk", 44, " of a £"),
+    ("clerk", 186, "nobody wins"),
+    ("clerk", 250, "share the win"),
     ("pass", 51, "Horrocks ruined, Murray ruined, Strutt ruined"),
-    ("pass", 66, "not insured"),
+    ("pass", 31, "not insured"),
   )
   printed = transcript("--seed {seed}", "{answer}\n".repeat(100))
   expect printed.contains(event)
@@ -167,28 +167,28 @@ test "the figures add up in games with the rarer events" with scenarios {
 }
 
 test "an opponent keeps a risk if it can't pay for any of the quotes" with scenarios {
-  wednesday = try transcript("--seed 8", "clerk\n".repeat(100)).cut_text("=== Wednesday").1
-  call = try wednesday.cut_text("Murray wants cover for £250-£600 of its bills from shaft A.\n").1
+  tuesday = try transcript("--seed 56", "clerk\n".repeat(100)).cut_text("=== Tuesday").1
+  call = try tuesday.cut_text("Murray wants cover for £0-£250 of its bills from shaft A.\n").1
   expect call.lines()[3..5]
-    == ["Quotes: Strutt £162, You £148, Horrocks £201", "Murray keeps the risk."]
+    == ["Quotes: Horrocks £212, Strutt £204, You £202", "Murray keeps the risk."]
 }
 
 test "a seller that you can't afford is refused, and you choose again on that call" with scenarios {
-  printed = transcript("--seed 195", "clerk\n".repeat(18) + "horrocks\nstrutt\n")
-  thursday = try printed.cut_text("=== Thursday").1
-  call = try thursday.cut_text("Quotes for £0-£200 of your bills from shaft C:\n").1
+  printed = transcript("--seed 114", "clerk\n".repeat(16) + "horrocks\nstrutt\n")
+  wednesday = try printed.cut_text("=== Wednesday").1
+  call = try wednesday.cut_text("Quotes for £250-£400 of your bills from shaft A:\n").1
   expect call.lines().first_items(11).join("\n") == """
       Seller    Its cash  Premium  Your average loss  Your worst
-      Strutt        £715      £29                 £0          £0
-      Horrocks      £694      £84                 £0          £0
-      Murray        £690      £78                 £0          £0
-      (nobody)                                   £55        £200
+      Murray        £497     £101                £30        £200
+      Strutt         £43      £12                £51        £350
+      Horrocks      £835      £82                £30        £200
+      (nobody)                                   £65        £350
     > A seller's name, clerk (takes Strutt) or pass?
-    You can't afford £84 a shift: you have £46 to spare.
+    You can't afford £82 a shift: you have £70 to spare.
     > A seller's name, clerk (takes Strutt) or pass?
-    You sign with Strutt at £29 a shift.
+    You sign with Strutt at £12 a shift.
 
-    Your turn to buy cover, with 1 call for quotes left today.
+    Your turn to buy cover, with 2 calls for quotes left today.
     """
 }
 
@@ -201,4 +201,18 @@ test "a levy is paid before the shaft runs, and the reckoning counts it" with sc
     Insurers bore £354 of that, and £446 went unpaid.
     The mill took £250 in levies.
     """)
+}
+
+test "an opponent buys enough cover to be rid of its levy" with scenarios {
+  (monday, rest) = transcript("--seed 1", "clerk\n".repeat(100)).cut_text("=== Tuesday")
+  expect monday.contains("""
+      A1  Strutt wins at £81  (You £85, Horrocks £111, Murray £151)
+      A2  Strutt wins at £64  (You £66, Murray £80, Horrocks £85)
+      A3  Strutt wins at £63  (You £66, Murray £80, Horrocks £85)
+      A4  Strutt wins at £46  (You £48, Murray £58, Horrocks £90)
+    """)
+  expect monday.contains("Strutt wants cover for £100-£600 of its bills from shaft A.")
+  expect monday.contains("Strutt signs with you at £179 a shift.")
+  expect not monday.contains(" on shaft A, and pay")
+  expect (try rest).lines()[1] == "Cash: You £279, Horrocks £600, Murray £600, Strutt £375"
 }

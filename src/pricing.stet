@@ -68,10 +68,13 @@ fn View.cost(self, exposure: Exposure) -> F64 {
   exposure.mean + temperaments[@seat].caution * exposure.variance / F64(@market.cash[@seat] + nerve)
 }
 
-// What it would cost this insurer to have `changed` in place of the shaft's book.
+// What it would cost this insurer to have `changed` in place of the shaft's book. A levy is
+// certain, so it counts pound for pound.
 fn View.cost_of_change(self, shaft: Shaft, changed: Book) -> F64 {
   scenarios = @forecast(shaft)
-  @cost(@exposure(changed, scenarios)) - @cost(@exposure(@market.book(shaft), scenarios))
+  book = @market.book(shaft)
+  risk = @cost(@exposure(changed, scenarios)) - @cost(@exposure(book, scenarios))
+  risk + F64(changed.levy(@seat) - book.levy(@seat))
 }
 
 // Returns none if the premium would be more than the risk could ever pay.

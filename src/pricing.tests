@@ -74,3 +74,43 @@ test "an insurer doesn't ask for the same layer twice" {
   market.announce(first)
   expect view_of(market, 1, b1, :rickety).worst_risk() is some(second) and second != first
 }
+
+// What a change to a shaft's book would cost this insurer if there were no levy.
+fn View.cost_without_levy(self, shaft: Shaft, changed: Book) -> F64 {
+  scenarios = @forecast(shaft)
+  @cost(@exposure(changed, scenarios)) - @cost(@exposure(@market.book(shaft), scenarios))
+}
+
+test "a bid counts the levy that the frame would add, before the markup" {
+  // A2 is worth £200, and A3 £300.
+  (a2, a3) = (Frame { shaft: :a, place: 1 }, Frame { shaft: :a, place: 2 })
+  (has_a3, condition, levy, does_bid): (Bool, Condition, F64, Bool) =
+    each((false, :sound, 0.0, true), (true, :sound, 100.0, true), (true, :rickety, 100.0, false))
+  var market = empty_market()
+  if has_a3 { _ = market.award(a3, [Quote { seat: 3, premium: 10 }]) }
+  view = view_of(market, 3, a2, condition)
+
+  _ = market.award(a2, [Quote { seat: 3, premium: 10 }])
+  cost = view.cost_without_levy(:a, market.book(:a))
+  wanted = try (1.1 * (cost + levy)).ceil().to_int()
+  expect 1.1 * cost <= 200.0 and (wanted <= 200) == does_bid
+  expect view.bid(a2) == if does_bid { Quote { seat: 3, premium: wanted } } else { none }
+}
+
+test "a buyer will pay more for a layer by just the levy that it saves" {
+  var market = empty_market()
+  insure(edit market, :b, [1, 1, 1])  // Its levy on £600 is £150, and the layer saves all of that.
+  buyer = view_of(market, 1, b1, :worn)
+  relief = -buyer.cost_without_levy(:b, buyer.book_with(request, 2))
+  most = try (relief + 150.0).floor().to_int()
+  expect buyer.choose(request, [Quote { seat: 2, premium: most }]) is not none
+  expect buyer.choose(request, [Quote { seat: 2, premium: most + 1 }]) is none
+}
+
+test "a seller that pays a levy on the shaft quotes as if there were none" {
+  var market = empty_market()
+  insure(edit market, :b, [1, 1, 2, 2])
+  seller = view_of(market, 2, b1, :worn)
+  cost = seller.cost_without_levy(:b, seller.book_with(request, 2))
+  expect seller.quote(request)?.premium == (1.1 * cost).ceil().to_int()
+}
