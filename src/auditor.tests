@@ -95,6 +95,11 @@ fn Ledger.read_trading(edit self, words: [Text]) {
       expect @quotes.take() is some(opened) and opened.contains("{deal.seller} {premium} ")
       @deals.push(deal)
     }
+    ["A" | "B" | "C", name, insured, kept, levy] if insurers.has(name) and kept.contains("£") => {
+      shaft = words[0]
+      expect (pounds(insured), pounds(kept), pounds(levy))
+        == (@insured(name, shaft), @kept(name, shaft), @levy(name, shaft))
+    }
     [shaft, net, _, _, ..] if shaft is "A" | "B" | "C" and net.contains("£") => {
       if words[2].contains("£") { expect pounds(net) == @net_premiums("You", shaft) }
     }

@@ -37,6 +37,7 @@ YOUR CLERK
 AT ANY QUESTION
   mill       the frames, the odds and who insures what
   contracts  who covers whom
+  levy       what each insurer keeps, and the levy on it
   clerk      do as the clerk advises
   pass       do nothing (so does an empty line)
   help       these rules

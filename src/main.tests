@@ -216,3 +216,32 @@ test "an opponent buys enough cover to be rid of its levy" with scenarios {
   expect not monday.contains(" on shaft A, and pay")
   expect (try rest).lines()[1] == "Cash: You £279, Horrocks £600, Murray £600, Strutt £375"
 }
+
+test "the levy command says when no frames are insured, and asks again" with scenarios {
+  printed = transcript("--seed 1", "levy\n")
+  expect printed.contains("you can type help, mill, contracts, levy or quit.")
+  expect printed.contains("or pass?\n\nNo frames are insured.\n> Your premiums")
+}
+
+test "the levy command works at every question, and uses no turn or call" with scenarios {
+  set_time_limit(120s)
+  printed = transcript("--seed 2", "levy\nclerk\n".repeat(100))
+  audit(printed)
+  for question in ["> Your premiums", "> A layer", "> A seller's name", "> Your premium a"] {
+    expect printed.contains(question)
+  }
+
+  // It adds a paragraph and repeats the question, and the game is otherwise the same.
+  var others = List<Text>(), is_in_table = false
+  for line in printed.lines() {
+    if line is "Levies, as things stand:" | "No frames are insured." {
+      others.truncate(others.size - 2)
+      is_in_table = true
+    }
+
+    if line.starts_with("> ") { is_in_table = false }
+    if not is_in_table { others.push(line) }
+  }
+
+  expect others.join("\n") + "\n" == transcript("--seed 2", "clerk\n".repeat(100))
+}

@@ -24,7 +24,7 @@ pub fn week(seed: Int) {
   var session = Session { game: Game(seed), input: io.stdin() }
   Console.print("INSURING THE SPINNING MILL (seed {seed})")
   Console.print("Insure the frames, pass the risk around, and be the richest on Saturday night.")
-  Console.print("At any question, you can type help, mill, contracts or quit.")
+  Console.print("At any question, you can type help, mill, contracts, levy or quit.")
   while not session.game.is_over() {
     session.play_day() catch Quit(_) {
       say(["You close your ledger and go home."])
@@ -51,6 +51,7 @@ fn Session.ask<T: Owned>(edit self, question: Str, understand: fn([Text]) -> T f
       ["help"] => say([help.trim_end()])
       ["mill"] => for shaft in Shaft.all { say(screens.frames(@game.view(you), shaft)) }
       ["contracts"] => say(screens.contracts(@game.market) + [screens.cash(@game.market)])
+      ["levy"] => say(screens.levies(@game.market))
       else => {
         return understand(if answer.is_empty() { ["pass"] } else { answer }) catch mistake {
           Console.print(mistake.message)

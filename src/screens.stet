@@ -137,6 +137,28 @@ pub fn contracts(market: Market) -> List<Text> {
   ["Cover in force:"] + columns(rows, [:left, :left, :left, :left, :right])
 }
 
+// What's due, in the order of paying, even if an insurer couldn't pay it all.
+pub fn levies(market: Market) -> List<Text> {
+  var rows: List<List<Text>> = [["Shaft", "Insurer", "Frames", "Keeps", "Levy"]]
+  for shaft in Shaft.all {
+    book = market.book(shaft)
+    for seat in seats {
+      insured = book.insured_value(seat)
+      if insured == 0 { continue }
+      rows.push([
+        shaft.letter,
+        name(seat),
+        money(insured),
+        money(book.kept(seat)),
+        money(book.levy(seat)),
+      ])
+    }
+  }
+
+  if rows.size == 1 { return ["No frames are insured."] }
+  ["Levies, as things stand:"] + columns(rows, [:left, :left, :right, :right, :right])
+}
+
 pub fn cash(market: Market) -> Text {
   purses = seats.map(seat => {
     if market.is_ruined[seat] {

@@ -102,6 +102,21 @@ test "the contracts are listed oldest first" {
     """
 }
 
+test "the levies are listed in the order of paying, whether or not they could be paid" {
+  var market = busy_market()
+  insure(edit market, :b, [2, 1, 1, 2])
+  insure(edit market, :c, [3; 4])
+  expect levies(market).join("\n") == """
+    Levies, as things stand:
+      Shaft  Insurer   Frames   Keeps  Levy
+      A      You         £300    £200    £0
+      A      Horrocks    £300    £250    £0
+      B      Horrocks    £500    £500  £100
+      B      Murray      £500    £500  £100
+      C      Strutt    £1,000  £1,000  £350
+    """
+}
+
 test "the reckoning keeps what the insurers bore apart from what went unpaid" {
   var market = empty_market()
   insure(edit market, :b, [2, 2])
