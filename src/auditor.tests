@@ -81,10 +81,15 @@ fn Ledger.read_trading(edit self, words: [Text]) {
       @quotes = ""
     }
     ["Quotes", ..] | ["Nobody", "will", "touch", "it"] => @quotes = words.join(" ") + " "
-    ["Horrocks" | "Murray" | "Strutt", purse, premium, _, _] if purse.starts_with("£") => {
+    ["Horrocks" | "Murray" | "Strutt", purse, premium, _, _, levy] if purse.starts_with("£") => {
       expect @cash.get(words[0]) == pounds(purse)
+      asked = @asked else panic("no call was made")
+      covered = Ledger { ..self, deals: @deals + [asked] }
+      expect pounds(levy) == covered.levy("You", asked.shaft)
       @quotes = (@quotes else panic("no call was made")) + "{words[0]} {premium} "
     }
+    ["(nobody)", _, _, levy] =>
+      expect pounds(levy) == @levy("You", @asked?.shaft else panic("no call was made"))
     [_, "keep" | "keeps", "the", "risk"] => expect @quotes.take() is not none
     [buyer, "sign" | "signs", "with", seller, "at", premium, ..] => {
       asked = @asked.take() else panic("nobody asked for cover")
@@ -100,8 +105,8 @@ fn Ledger.read_trading(edit self, words: [Text]) {
       expect (pounds(insured), pounds(kept), pounds(levy))
         == (@insured(name, shaft), @kept(name, shaft), @levy(name, shaft))
     }
-    [shaft, net, _, _, ..] if shaft is "A" | "B" | "C" and net.contains("£") => {
-      if words[2].contains("£") { expect pounds(net) == @net_premiums("You", shaft) }
+    [shaft, net, levy, _, _, ..] if shaft is "A" | "B" | "C" and net.contains("£") => {
+      expect pounds(net) == @net_premiums("You", shaft) and pounds(levy) == @levy("You", shaft)
     }
     else => {}
   }

@@ -178,11 +178,11 @@ test "a seller that you can't afford is refused, and you choose again on that ca
   wednesday = try printed.cut_text("=== Wednesday").1
   call = try wednesday.cut_text("Quotes for £250-£400 of your bills from shaft A:\n").1
   expect call.lines().first_items(11).join("\n") == """
-      Seller    Its cash  Premium  Your average loss  Your worst
-      Murray        £497     £101                £30        £200
-      Strutt         £43      £12                £51        £350
-      Horrocks      £835      £82                £30        £200
-      (nobody)                                   £65        £350
+      Seller    Its cash  Premium  Your average loss  Your worst  Your levy
+      Murray        £497     £101                £30        £200         £0
+      Strutt         £43      £12                £51        £350         £0
+      Horrocks      £835      £82                £30        £200         £0
+      (nobody)                                   £65        £350         £0
     > A seller's name, clerk (takes Strutt) or pass?
     You can't afford £82 a shift: you have £70 to spare.
     > A seller's name, clerk (takes Strutt) or pass?
@@ -244,4 +244,29 @@ test "the levy command works at every question, and uses no turn or call" with s
   }
 
   expect others.join("\n") + "\n" == transcript("--seed 2", "clerk\n".repeat(100))
+}
+
+test "your tables show the levy with and without a layer" with scenarios {
+  printed = transcript("--seed 1", "1 1 1 1\nA 300 550\nstrutt\nlevy\nA 0 50\npass\n")
+  call = try printed.cut_text("Quotes for £300-£550 of your bills from shaft A:\n").1
+  expect call.cut_text("\n\nQuotes for £0-£50").0 == """
+      Seller    Its cash  Premium  Your average loss  Your worst  Your levy
+      Horrocks      £600      £94               £156        £550       £125
+      Murray        £600      £91               £156        £550       £125
+      Strutt        £600      £60               £156        £550       £125
+      (nobody)                                  £203        £800       £250
+    > A seller's name, clerk (takes Strutt) or pass?
+    You sign with Strutt at £60 a shift.
+
+    Your turn to buy cover, with 2 calls for quotes left today.
+      Shaft  Net premiums  Levy  Average loss  Worst loss  Your cover
+      A              -£56  £125          £156        £550  £300-£550
+    > A layer (such as A 100 300), clerk (asks A 550 800) or pass?
+
+    Levies, as things stand:
+      Shaft  Insurer  Frames  Keeps  Levy
+      A      You        £800   £550  £125
+    > A layer (such as A 100 300), clerk (asks A 550 800) or pass?
+    """
+  expect call.contains("Your turn to buy cover, with 1 call for quotes left today.")
 }

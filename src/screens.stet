@@ -62,7 +62,7 @@ pub fn opened_bids(tenders: [Tender]) -> List<Text> {
 // What you stand to earn and lose on each shaft in the next shift.
 pub fn risks(view: View, shafts: [Shaft]) -> List<Text> {
   var rows: List<List<Text>> = [
-    ["Shaft", "Net premiums", "Average loss", "Worst loss", "Your cover"],
+    ["Shaft", "Net premiums", "Levy", "Average loss", "Worst loss", "Your cover"],
   ]
   for shaft in shafts {
     book = view.market.book(shaft)
@@ -70,13 +70,14 @@ pub fn risks(view: View, shafts: [Shaft]) -> List<Text> {
     rows.push([
       shaft.letter,
       money(book.net_premiums(you)),
+      money(book.levy(you)),
       about(exposure.mean),
       money(exposure.worst),
       book.cover.stretches(you).map(span).join(", "),
     ])
   }
 
-  columns(rows, [:left, :right, :right, :right])
+  columns(rows, [:left, :right, :right, :right, :right])
 }
 
 pub fn rival_request(view: View, request: Request) -> List<Text> {
@@ -97,12 +98,14 @@ pub fn opened_quotes(quotes: [Quote]) -> Text {
 
 pub fn your_quotes(view: View, request: Request, quotes: [Quote]) -> List<Text> {
   scenarios = view.forecast(request.shaft)
-  kept = view.exposure(view.market.book(request.shaft), scenarios)
+  book = view.market.book(request.shaft)
+  kept = view.exposure(book, scenarios)
   var rows: List<List<Text>> = [
-    ["Seller", "Its cash", "Premium", "Your average loss", "Your worst"],
+    ["Seller", "Its cash", "Premium", "Your average loss", "Your worst", "Your levy"],
   ]
   for quote in quotes {
-    exposure = view.exposure(view.book_with(request, quote.seat), scenarios)
+    covered = view.book_with(request, quote.seat)
+    exposure = view.exposure(covered, scenarios)
     purse = money(view.market.cash[quote.seat])
     rows.push([
       name(quote.seat),
@@ -110,12 +113,13 @@ pub fn your_quotes(view: View, request: Request, quotes: [Quote]) -> List<Text> 
       money(quote.premium),
       about(exposure.mean),
       money(exposure.worst),
+      money(covered.levy(you)),
     ])
   }
 
-  rows.push(["(nobody)", "", "", about(kept.mean), money(kept.worst)])
+  rows.push(["(nobody)", "", "", about(kept.mean), money(kept.worst), money(book.levy(you))])
   ["Quotes for {span(request.layer)} of your bills from shaft {request.shaft.letter}:"]
-    + columns(rows, [:left, :right, :right, :right, :right])
+    + columns(rows, [:left, :right, :right, :right, :right, :right])
 }
 
 pub fn deal(request: Request, chosen: Quote?) -> Text {

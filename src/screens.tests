@@ -39,9 +39,9 @@ test "a shaft's table shows what you saw, the odds and who insures each frame" {
 
 test "your net premiums count the cover that you sold for you, and what you bought against you" {
   expect risks(your_view(), [:a, :b]).join("\n") == """
-      Shaft  Net premiums  Average loss  Worst loss  Your cover
-      A                £2           £93        £250  £100-£200
-      B                £0            £0          £0
+      Shaft  Net premiums  Levy  Average loss  Worst loss  Your cover
+      A                £2    £0           £93        £250  £100-£200
+      B                £0    £0            £0          £0
     """
 }
 
@@ -57,11 +57,23 @@ test "your quotes show what you'd still lose with each seller, even one that's s
   quotes = [Quote { seat: 2, premium: 45 }, Quote { seat: 3, premium: 40 }]
   expect your_quotes(your_view(), on_shaft_a(you, 200, 350), quotes).join("\n") == """
     Quotes for £200-£350 of your bills from shaft A:
-      Seller    Its cash  Premium  Your average loss  Your worst
-      Murray        £600      £45                £56        £100
-      Strutt        £100      £40                £67        £150
-      (nobody)                                   £93        £250
+      Seller    Its cash  Premium  Your average loss  Your worst  Your levy
+      Murray        £600      £45                £56        £100         £0
+      Strutt        £100      £40                £67        £150         £0
+      (nobody)                                   £93        £250         £0
     """
+}
+
+test "your tables show a levy that you couldn't pay, and leave it out of your losses" {
+  var market = empty_market()
+  insure(edit market, :a, [you; 4])
+  for _ in 0..5 { _ = market.pay_for(:a, first_snaps) }
+  view = View(market, you, [])
+  row = risks(view, [:a])[1].words().list()
+  expect market.cash[you] == 100 and (row[2], row[4]) == ("£350", "£1,000")
+
+  quotes = your_quotes(view, on_shaft_a(you, 0, 100), [Quote { seat: 1, premium: 9 }])
+  expect quotes[2].ends_with("£900       £300") and quotes[3].ends_with("£1,000       £350")
 }
 
 test "a loss that neither of you could pay counts once, however often it would go round" {
@@ -73,7 +85,7 @@ test "a loss that neither of you could pay counts once, however often it would g
   insure(edit market, :a, [you; 4])
   market.sign(on_shaft_a(you, 0, 1000), Quote { seat: 3, premium: 1 })
   market.sign(on_shaft_a(3, 0, 1000), Quote { seat: you, premium: 1 })
-  expect risks(View(market, you, []), [:a])[1].words().get(3) == "£1,000"
+  expect risks(View(market, you, []), [:a])[1].words().get(4) == "£1,000"
 }
 
 test "every bid and quote is opened, and so is the lack of any" {
