@@ -24,6 +24,18 @@ COVER
   Premiums are netted as each shift starts. Cover that its buyer can't pay for
   then lapses, and doesn't come back.
 
+THE LEVY
+  On each shaft, you keep the whole value of the frames that you insure, less
+  each part of that amount which lies in a layer that you've bought there.
+  Each shift, the mill levies half of what you keep above £300 on a shaft.
+  Insure £800 of shaft A, and your levy is £250. Buy "A 300 550", and you keep
+  £550, so it's £125. A layer above £800 wouldn't lower it. Cover that you've
+  sold makes no difference, and nor does your seller's cash.
+  Levies are paid after the premiums and lapses, before any shaft runs. If
+  you're short, you pay all that you have and the rest is forgiven. That doesn't
+  ruin you. Net premiums and spare cash leave the levy out.
+  Type levy to see what everyone would owe as things stand.
+
 RUIN
   An insurer that can't pay a bill is ruined and out of the game. What it can't
   pay goes back to whoever sent it, so look at a seller's cash before you buy.
@@ -32,7 +44,9 @@ YOUR CLERK
   The clerk works out averages from your inspections and the snaps so far, but
   never wonders why a rival bids so high, or is so keen to buy. You should.
   Its "Worst loss" takes one shaft at a time. The loss can be larger if cover
-  lapses, or if a seller runs out of cash on another shaft.
+  lapses, or if a seller runs out of cash on another shaft. It can also be
+  larger if a levy leaves a seller short. "Average loss" and "Worst loss" leave
+  out your own levy, but the clerk's advice counts it.
 
 AT ANY QUESTION
   mill       the frames, the odds and who insures what

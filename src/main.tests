@@ -270,3 +270,17 @@ test "your tables show the levy with and without a layer" with scenarios {
     """
   expect call.contains("Your turn to buy cover, with 1 call for quotes left today.")
 }
+
+test "each question for bids comes just after a reminder of the levy" with scenarios {
+  reminder = "Each shift, the mill levies half of what you keep above £300 on a shaft.\n"
+  printed = transcript("--seed 1", "pass\n".repeat(100))
+  questions = printed.count("> Your premiums")
+  expect questions >= 3 and printed.count(reminder) == questions
+  expect printed.count(reminder + "> Your premiums") == questions
+}
+
+test "the help explains the levy with an example, and names the command" with scenarios {
+  help = transcript("--seed 1", "help\n").replace("\n  ", " ")
+  expect help.contains(`your levy is £250. Buy "A 300 550", and you keep £550, so it's £125.`)
+  expect help.contains("levy       what each insurer keeps")
+}

@@ -1,14 +1,14 @@
 // The conversation with the player, a whole line at a time.
 import io
 import ./answers { Mistake }
-import ./book { Quote }
+import ./book { Quote, levy_allowance }
 import ./game { Game, days }
 import ./insurers { Pounds, Seat, you }
 import ./market { Request, spare }
 import ./mill { Frame, Shaft }
 import ./screens
 import ./story
-import ./words { listed, name }
+import ./words { listed, money, name }
 
 // Quotes hint at what the opponents know, so you can't fish for them all day.
 const calls_per_day = 3
@@ -94,6 +94,9 @@ fn Session.bid_for_frames(edit self, shaft: Shaft) {
   say(
     ["The mill invites sealed bids to insure {labels}. The lowest wins."]
       + screens.frames(view, shaft)
+      + [
+        "Each shift, the mill levies half of what you keep above {money(levy_allowance)} on a shaft.",
+      ]
   )
   bids = @ask(
     "Your premiums a shift (- skips a frame), clerk (bids {example}) or pass?",
