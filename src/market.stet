@@ -1,6 +1,6 @@
 // All that's public, and every movement of money.
 import ./book {
-  Book, Quote, earnings, insured_loss, is_absent, levy_due, mill_loss, policy_premiums,
+  Book, Quote, earnings, insured_loss, is_absent, kept_risk, levy_due, mill_loss, policy_premiums,
 }
 import ./cover { Contract, Layer, as_buyer, as_seller, cost_of_cover, part_between }
 import ./insurers { Amounts, Pounds, Seat, seat_count, seats }
@@ -213,20 +213,47 @@ fn Market.first_unpaid(self) -> (Shaft, Int)? {
 // One insurer's levy on one shaft, for one shift.
 pub data Levy { shaft: Shaft, seat: Seat, kept: Pounds, due: Pounds, paid: Pounds }
 
+// What an insurer has left once it has paid all that it can of its levies on these shafts.
+spec fn left_after(cash: Int, books: [Book], seat: Int) -> Int {
+  max(cash - books.sum(book => levy_due(book, seat)), 0)
+}
+
+spec fn is_charged(levy: Levy, books: [Book; shaft_count], cash: Amounts) -> Bool {
+  book = books[Int(levy.shaft)]
+  left = left_after(cash[levy.seat], books[..Int(levy.shaft)], levy.seat)
+  levy.kept == kept_risk(book, levy.seat)
+    and levy.due == levy_due(book, levy.seat)
+    and levy.paid == min(levy.due, left)
+}
+
 // Takes one shift's levies, and returns those that were due, in the order of paying. Whoever is
 // short pays all that it has, and the rest is forgiven.
 pub fn Market.pay_levies(edit self) -> List<Levy> {
   // Each insurer pays its levies on all three shafts, or all the cash that it has.
-  claim every seat in 0..seat_count {
-    @cash[seat] == max((old @cash)[seat] - @books.sum(book => levy_due(book, seat)), 0)
-  }
+  claim every seat in 0..seat_count { @cash[seat] == left_after((old @cash)[seat], @books, seat) }
+
+  // On each shaft, it pays what's due or all that the earlier shafts' levies have left it.
+  claim every levy in result { is_charged(levy, @books, old @cash) }
 
   // Nobody is ruined, no business ends, and nothing is added to the mill's unpaid loss.
   claim identical(self, Market { ..old self, cash: @cash, levies: @levies })
 
   var levies = List<Levy>()
   for at, book in @books {
-    for seat in seats {
+    invariant every seat in 0..seat_count {
+      @cash[seat] == left_after((old @cash)[seat], @books[..at], seat)
+    }
+
+    invariant every levy in levies { is_charged(levy, @books, old @cash) }
+
+    for seat in 0..seat_count {
+      invariant every other in 0..seat_count {
+        @cash[other]
+          == left_after((old @cash)[other], @books[..if other < seat { at + 1 } else { at }], other)
+      }
+
+      invariant every levy in levies { is_charged(levy, @books, old @cash) }
+
       due = book.levy(seat)
       if due == 0 { continue }
 
