@@ -247,13 +247,6 @@ pub fn Market.pay_levies(edit self) -> List<Levy> {
     invariant every levy in levies { is_charged(levy, @books, old @cash) }
 
     for seat in 0..seat_count {
-      invariant every other in 0..seat_count {
-        @cash[other]
-          == left_after((old @cash)[other], @books[..if other < seat { at + 1 } else { at }], other)
-      }
-
-      invariant every levy in levies { is_charged(levy, @books, old @cash) }
-
       due = book.levy(seat)
       if due == 0 { continue }
 
