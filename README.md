@@ -5,24 +5,25 @@ frames, where one snapped thread can stop a whole shaft. Each of you has private
 frames. Between shifts you sell one another layers of cover, and each breakdown shows where the bill
 went:
 
-    SNAP! Thread parts on A1. Shaft A keeps turning.
-    The mill loses £250. The bill travels:
-      Mill      ->  Strutt    £250  insured frames
-      Strutt    ->  You       £150  layer £0-£150, at its limit
-      You       ->  Horrocks  £100  layer £50-£150, at its limit
-      Horrocks  ->  Strutt    £100  layer £0-£100, at its limit (full circle!)
-      Strutt    ->  You        £50  layer £300-£550 (full circle!)
-    At rest: You £100 + Strutt £150 = £250
+    SNAP! Thread parts on A4. Shaft A keeps turning.
+    The mill loses £200. The bill travels:
+      Mill    ->  You       £200  insured frames
+      You     ->  Strutt    £200  layer £0-£200, at its limit
+      Strutt  ->  You       £100  layer £0-£100, at its limit (full circle!)
+      You     ->  Strutt    £100  layer £200-£750 (full circle!)
+      Strutt  ->  Horrocks   £50  layer £250-£450
+    At rest: Horrocks £50 + Strutt £150 = £200
     You and Strutt bought back your own disaster.
 
-Whoever has most cash after six shifts wins.
+Sitting on risk costs money too: each shift, the mill levies half of what you keep above £300 on a
+shaft. Whoever has most cash after six shifts wins.
 
 ## Playing
 
     stet build
     tmp/main                        # a new mill
-    tmp/main --seed 1               # the same mill and the same luck each time
-    yes clerk | tmp/main --seed 1   # watch your clerk play the game above
+    tmp/main --seed 3               # the same mill and the same luck each time
+    yes clerk | tmp/main --seed 3   # watch your clerk play the game above
 
 | When you're asked | Type | To |
 |-|-|-|
@@ -31,11 +32,12 @@ Whoever has most cash after six shifts wins.
 | for a seller | `murray` or `m` | take that quote |
 | to sell cover | `35` | offer it for £35 a shift |
 | anything | `clerk` or `pass` | follow your clerk's advice, or do nothing |
-| anything | `help`, `mill`, `contracts` or `quit` | see the rules, the frames or who covers whom, or leave |
+| anything | `help`, `mill`, `contracts`, `levy` or `quit` | see the rules, the frames, who covers whom or the levies, or leave |
 
 Your clerk can do sums but can't read people. If a rival bids high for a frame, or is keen to buy
 cover, ask yourself what it has seen. The clerk also takes one shaft at a time, so you can lose more
-than its "worst loss" if your cover lapses or your seller runs out of cash elsewhere.
+than its "worst loss" if your cover lapses or your seller runs out of cash elsewhere. That figure
+leaves out levies, both yours and your sellers'.
 
 ## What's proved
 
@@ -60,7 +62,8 @@ Each point says where its proof stops. They all cover the calls that finish.
   tested.
 
 **Premiums**
-- The insurers' total cash changes only by the mill's premiums and the losses that they pay.
+- The insurers' total cash changes only by the mill's premiums, the losses that they bear and the
+  levies that they pay.
 - When premiums are paid, each insurer gets those of its policies and the cover that it sold, less
   those of the cover that it bought. "Net premiums" is that same sum.
 - Nobody signs for a premium that's above their spare cash, which is their cash plus their net
@@ -71,6 +74,17 @@ Each point says where its proof stops. They all cover the calls that finish.
 - An auction goes to a lowest bid, unless every bid is above the frame's value. The market takes
   your bids and quotes unchanged. Ties, and getting what you typed to the market, are only tested.
 - You have at most one turn a day to buy cover, with at most three calls for quotes.
+
+**Levies**
+- On each shaft, an insurer pays half of what it keeps there above £300, or all the cash that its
+  levies on earlier shafts have left it. That the half never needs rounding is only tested.
+- Paying levies changes nothing but the insurers' cash and the mill's total of levies. It ruins
+  nobody, leaves no debt and adds nothing to the unpaid loss.
+- Each shift takes the levies once, after the premiums and lapses, and before any shaft is settled.
+- Signing for cover raises nobody's levy as things stand, and changes none but the buyer's. A lapse
+  can still raise one (see NOTES.md).
+- That each levy is told, and in what order, is only tested. So are the tables, and that the clerk
+  and the opponents count their levies.
 
 **Estimates**
 - No loss that the clerk or an opponent foresees from a breakdown is more than the mill would lose.
@@ -100,10 +114,11 @@ of sensible and of random answers.
   Both are compared with slow models, on generated tangles of cover, and so is who bought back
   their own disaster.
 - Which cover lapses, and in what order, is compared with a slow model on generated debts.
+- What an insurer keeps is also compared with a count of each pound, on generated frames and cover.
 - A journey's steps are told in an order that the money could have taken.
 - What's printed. An auditor that shares no code with the game reads whole games, keeps its own
-  books, and checks the cash, journeys, lapses, ruins, turns and reckoning. The tables' odds and
-  averages are compared with sums that were worked out separately.
+  books, and checks the cash, journeys, lapses, levies, ruins, turns and reckoning. The tables' odds
+  and averages are compared with sums that were worked out separately.
 - The luck, the opponents' judgment and the reading of your answers.
 
 ## The code
