@@ -1,11 +1,12 @@
 # Notes
 
 ## Open questions
-- Is "buying cover never raises anyone's levy" meant of levies as things stand? I took it so, since a
-  lapse can raise one at the bell. Say that you sign on shaft A with the last of your spare cash, and
-  someone who owes you a premium then can't pay. Your cover on shaft C may lapse where it would have
-  been paid for, and your levy on C goes up. To stop that, spare cash or the order of lapses would
-  have to change.
+- Who gets a ruined opponent's £6 of the inspector's fee? The ticket gives £6 to each of the three,
+  but a ruined insurer is out of the game with no cash (rule 7), and the money can't vanish (rule 13).
+  I kept the price at £18, and shared it among those who still stand: £9 each for two, or £18 for
+  one. The other way would be to charge you just £6 for each of them.
+- Should an inspection bring back a clerk that has given up for the day? It passes once a call for
+  quotes has come to nothing. I took "worked out afresh" to mean that it looks for a layer again.
 
 ## Rules that must always hold
 1. What the insurers finally bear, plus what goes unpaid, is exactly what the mill lost.
@@ -21,9 +22,13 @@
 10. Paying premiums never makes or destroys money, and leaves nobody below £0.
 11. An insurer pays, for each shaft, exactly half of what it keeps there above £300, or all the cash
     that it has left. A levy never ruins anyone.
-12. Buying cover never raises anyone's levy, and selling it never changes the seller's.
+12. Buying cover never raises anyone's levy as things stand, and selling it never changes the
+    seller's. A lapse at the bell can still raise one.
 13. The insurers' total cash changes only by the mill's premiums, the losses that they bear and the
     levies that they pay.
+14. I'm charged for an inspection just when I'm shown a frame that I hadn't seen, at most once a day,
+    and what I'm shown is true.
+15. My opponents' decisions never depend on which frame I inspected, or on what I found.
 
 ## Other rules
 src/help.txt gives the main rules of play. This is the fine print.
@@ -39,6 +44,16 @@ src/help.txt gives the main rules of play. This is the fine print.
   who has inspected which, are secret.
 - Everyone starts with £600. A frame is worth £100 to £300.
 - Two insurers may have inspected the same frame. A breakdown doesn't change a frame's condition.
+- An inspection costs £18 of your cash at once, whatever your spare cash, so it can make your cover
+  lapse at the bell. The opponents who aren't ruined share it equally. Their prices may move with that
+  cash, but it draws on none of the seed's luck.
+- After an inspection, the question's heading, table and advice are worked out and shown again. The
+  frame then counts as one that you saw at the start. The clerk and the opponents never inspect.
+- A refused inspection costs nothing, doesn't use the day's one, and repeats just the question. You're
+  told the first of these that applies: it isn't a question for bids or a layer, you didn't name one
+  frame, you've seen it, you've had today's inspection, or you have less than £18.
+- Once a call for quotes has come to nothing, the clerk advises no more layers that day, unless you
+  then sign for one or inspect a frame.
 - The first turn moves round the table each day, and whoever is earlier in the turn wins a tied bid.
 - A premium is at least £1, and at most the frame's value or the layer's limit.
 - A frame with no insurer is put up for bids again each morning.
@@ -74,7 +89,8 @@ src/help.txt gives the main rules of play. This is the fine print.
 - When the clerk or an opponent bids, picks a layer or chooses a seller, it counts the change in that
   same figure for one shift, pound for pound, before any markup. A bid supposes that it wins that
   frame alone. Levies play no part in their quotes.
-- The reminder of the levy comes before each question for bids, but not when that's asked again.
+- The reminder of the levy comes before each question for bids. When that's asked again, it's repeated
+  only after an inspection.
 - All of a shaft's snaps in one shift are one breakdown. Shafts are settled in the order A, B, C.
 - An insurer that's short pays the mill first, and then its contracts, oldest first. Its own cover
   still pays on all that it was billed.
