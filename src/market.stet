@@ -3,7 +3,7 @@ import ./book {
   Book, Quote, earnings, insured_loss, is_absent, kept_risk, levy_due, mill_loss, policy_premiums,
 }
 import ./cover { Contract, Layer, as_buyer, as_seller, cost_of_cover, part_between }
-import ./insurers { Amounts, Pounds, Seat, seat_count, seats }
+import ./insurers { Amounts, Pounds, Seat, seat_count, seats, you }
 import ./mill { Frame, Outcome, Shaft, shaft_count }
 import ./settlement { Settlement, falls_short, settle }
 
@@ -11,6 +11,9 @@ pub const starting_cash = 600
 
 // Layers begin and end at multiples of this, as frames' values do.
 pub const layer_step = 50
+
+// It divides evenly among one, two or three opponents.
+pub const inspection_fee = 18
 
 pub type Market {
   pub readonly books: [Book; shaft_count],
@@ -132,6 +135,30 @@ pub fn Market.sign(edit self, request: Request, quote: Quote) {
   }
 
   @books[Int(request.shaft)].cover.add(request.at(quote))
+}
+
+// Takes the fee for an inspection from your cash, whatever your spare cash, and shares it among
+// your opponents. One that's ruined is out of the game, so the others have its share.
+pub fn Market.pay_inspection_fee(edit self) {
+  require @cash[you] >= inspection_fee
+  require @is_ruined[1..].has(false)
+
+  spec standing = (old @is_ruined)[1..].count(is_out => not is_out)
+  claim @cash[you] == (old @cash)[you] - 18
+  claim every seat in 1..seat_count {
+    gain = @cash[seat] - (old @cash)[seat]
+    if @is_ruined[seat] { gain == 0 } else { gain * standing == 18 }
+  }
+
+  // Nobody is ruined by it, and it leaves no other trace in the public record.
+  claim identical(self, Market { ..old self, cash: @cash })
+
+  payees = seats.count(seat => seat != you and not @is_ruined[seat])
+  share = inspection_fee / payees
+  @cash[you] -= inspection_fee
+  for seat in 1..seat_count {
+    if not @is_ruined[seat] { @cash[seat] += share }
+  }
 }
 
 // Pays one shift's premiums, netted. Returns the contracts that have lapsed because their buyers

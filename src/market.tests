@@ -255,3 +255,23 @@ test "a levy never takes the money for that shift's cover" {
   expect ring_bell(edit market) == ["You keep £550 on shaft A, and pay £0 of a £125 levy."]
   expect market.cash == [0, 660, 600, 600]
 }
+
+test "the opponents who aren't ruined share the whole fee for an inspection" {
+  (ruined, cash): (List<Seat>, Amounts) = each(
+    ([], [582, 606, 606, 606]),
+    ([1], [582, 0, 609, 609]),
+    ([3], [582, 609, 609, 0]),
+    ([1, 3], [582, 0, 618, 0]),
+  )
+  var market = empty_market()
+  for seat in ruined { ruin(edit market, seat) }
+  market.pay_inspection_fee()
+  expect market.cash == cash
+}
+
+test "the fee for an inspection may take the money for that shift's cover" {
+  var market = market_of([30, 600, 600, 600], [(0, 1, 30, :a)])
+  market.pay_inspection_fee()
+  expect ring_bell(edit market) == ["You can't pay for £0-£50 of shaft A, so that cover lapses."]
+  expect market.cash == [12, 606, 606, 606]
+}
