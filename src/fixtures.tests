@@ -1,7 +1,7 @@
 // Contracts, markets and outcomes for the tests.
 import ./book { Book, Quote }
 import ./cover { Contract, Cover, Layer }
-import ./insurers { Amounts, Pounds, Seat, seat_count }
+import ./insurers { Amounts, Pounds, Seat, seat_count, you }
 import ./market { Market, starting_cash }
 import ./mill { Frame, Outcome, Shaft }
 
@@ -70,4 +70,16 @@ pub fn ruin(edit market: Market, seat: Seat) {
   insure(edit market, :a, [seat; 4])
   _ = market.pay_for(:a, first_jams)
   market.wind_up(seat)
+}
+
+// A snap on shaft C has left you with this much cash, and you'll get this for that frame each
+// shift.
+pub fn market_with_cash(cash: Pounds, premium: Pounds) -> Market {
+  var books = empty_market().books
+  books[Int(Shaft.c)] = Book([starting_cash - cash, 200, 300, 400])
+
+  var market = Market(books)
+  _ = market.award(Frame { shaft: :c, place: 0 }, [Quote { seat: you, premium }])
+  _ = market.pay_for(:c, first_snaps)
+  market
 }

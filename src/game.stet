@@ -3,8 +3,8 @@ import random { Rng }
 import ./book { Book, Quote, is_absent }
 import ./cover { Contract }
 import ./insurers { Pounds, Seat, seat_count, seats, you }
-import ./market { Levy, Market, Request, is_wound_up, layer_step, spare }
-import ./mill { Frame, Outcome, Shaft, frames_per_shaft }
+import ./market { Levy, Market, Request, inspection_fee, is_wound_up, layer_step, spare }
+import ./mill { Frame, Inspection, Outcome, Shaft, frames_per_shaft }
 import ./pricing { View }
 import ./secrets { Secrets }
 import ./settlement { Bill, Settlement }
@@ -12,7 +12,12 @@ import ./settlement { Bill, Settlement }
 // The mill works one shift on each of these.
 pub const days = ["Monday", "Tuesday", "Wednesday", "Thursday", "Friday", "Saturday"]
 
-pub type Game { pub readonly market: Market, pub readonly day: Size = 0, secrets: Secrets }
+pub type Game {
+  pub readonly market: Market,
+  pub readonly day: Size = 0,
+  pub readonly has_inspected_today: Bool = false,
+  secrets: Secrets,
+}
   claim @day <= days.size
   // Whoever is ruined is wound up before that shift ends, and never does business again.
   claim is_wound_up(@market)
@@ -68,6 +73,36 @@ pub proof fn secrets_change_no_decision(
   claim request.buyer == seat or one.view(seat).quote(request) == other.view(seat).quote(request)
   claim one.view(seat).worst_risk() == other.view(seat).worst_risk()
   claim one.view(seat).choose(request, quotes) == other.view(seat).choose(request, quotes)
+}
+
+pub type InspectionRefusal = already_seen | once_a_day | short_of_cash
+
+// Returns the first reason why you can't inspect this frame now.
+pub fn Game.inspection_refusal(self, frame: Frame) -> InspectionRefusal? {
+  claim (result is none)
+    == ((every seen in @view(you).inspections { seen.frame != frame })
+      and not @has_inspected_today
+      and @market.cash[you] >= 18)
+
+  if @secrets.inspected_by(you).any(seen => seen.frame == frame) { return :already_seen }
+  if @has_inspected_today { return :once_a_day }
+  if @market.cash[you] < inspection_fee { return :short_of_cash }
+  none
+}
+
+// You pay for a look at one more frame. Only the payment is public.
+pub fn Game.inspect(edit self, frame: Frame) -> Inspection {
+  require not @is_over()
+  proved require @inspection_refusal(frame) is none
+
+  claim @market.cash[you] == (old @market).cash[you] - 18
+  claim result.frame == frame
+  claim @view(you).inspections == (old self).view(you).inspections + [result]
+  claim @has_inspected_today and @day == old @day
+
+  @market.pay_inspection_fee()
+  @has_inspected_today = true
+  @secrets.show(you, frame)
 }
 
 pub fn Game.uninsured_frames(self, shaft: Shaft) -> List<Frame> {
@@ -240,5 +275,6 @@ pub fn Game.work_shift(edit self) -> Shift {
   }
 
   @day += 1
+  @has_inspected_today = false
   Shift { lapsed, levies, runs, ruined }
 }

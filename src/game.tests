@@ -1,4 +1,4 @@
-import ./fixtures { empty_market, insure, ruin }
+import ./fixtures { empty_market, insure, market_with_cash, ruin }
 import ./story
 
 // Makes the morning's deals, with your seat played like the others.
@@ -143,4 +143,42 @@ test "whoever is short of its levies pays all that it has, and the rest is forgi
   // Nothing is carried over to the next shift.
   expect game.work_shift().levies.map(levy => (levy.due, levy.paid))
     == [(100, 40), (200, 0), (50, 0)]
+}
+
+const a1 = Frame { shaft: :a, place: 0 }
+const a2 = Frame { shaft: :a, place: 1 }
+const a3 = Frame { shaft: :a, place: 2 }
+
+test "you may inspect one new frame a day, and unused days don't add up" {
+  var game = Game(3)
+  _ = game.work_shift()
+  _ = game.work_shift()
+  unseen = [a1, a2, a3].filter(frame => game.inspection_refusal(frame) is none)
+  _ = game.inspect(unseen[0])
+  expect game.inspection_refusal(unseen[0]) == :already_seen
+  expect game.inspection_refusal(unseen[1]) == :once_a_day
+  _ = game.work_shift()
+  expect game.inspection_refusal(unseen[0]) == :already_seen
+  expect game.inspection_refusal(unseen[1]) is none
+}
+
+test "an inspection needs £18 of cash, however much you have to spare" {
+  game = Game { ..Game(1), market: market_with_cash(17, 183) }
+  expect (game.market.cash[you], game.market.spare_cash(you)) == (17, 200)
+  expect game.inspection_refusal(a1) == :short_of_cash
+  expect game.inspection_refusal(a2) == :already_seen
+}
+
+test "an inspection may take your last pound, with nothing to spare, and doesn't ruin you" {
+  var market = market_with_cash(18, 1)
+  layer = cover.Layer { from: 0, to: 50 }
+  market.sign(Request { buyer: you, shaft: :b, layer }, Quote { seat: 1, premium: 19 })
+  expect (market.cash[you], market.spare_cash(you)) == (18, 0)
+
+  var game = Game { ..Game(1), market }
+  expect game.inspection_refusal(a1) is none
+  expect game.inspect(a1) == Inspection { frame: a1, condition: :rickety }
+  expect game.market.cash == [0, 606, 606, 606] and not game.market.is_ruined[you]
+  expect game.inspection_refusal(a3) == :once_a_day
+  expect not game.work_shift().ruined.has(you)
 }

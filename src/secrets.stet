@@ -6,6 +6,12 @@ import ./mill { Condition, Frame, Inspection, Outcome, Shaft, frames_per_shaft, 
 type Conditions = [[Condition; frames_per_shaft]; shaft_count]
 
 pub type Secrets { conditions: Conditions, inspections: [List<Inspection>; seat_count], luck: Rng }
+  // Whatever anyone has been shown is true.
+  claim every seat in 0..seat_count {
+    every seen in @inspections[seat] {
+      seen.condition == @conditions[Int(seen.frame.shaft)][seen.frame.place]
+    }
+  }
 
 pub fn Secrets.new(take luck: Rng) -> Secrets {
   var conditions: Conditions = [[:sound; frames_per_shaft]; shaft_count]
@@ -35,6 +41,23 @@ pub fn Secrets.inspected_by(self, seat: Seat) -> List<Inspection> { @inspections
 
 pub spec fn have_same_inspections(one: Secrets, other: Secrets, seat: Seat) -> Bool {
   one.inspections[seat] == other.inspections[seat]
+}
+
+// Shows an insurer one more frame.
+pub fn Secrets.show(edit self, seat: Seat, frame: Frame) -> Inspection {
+  claim result.frame == frame and result.condition == @conditions[Int(frame.shaft)][frame.place]
+  claim @inspections[seat] == (old @inspections)[seat] + [result]
+
+  // Nobody else learns of it, and the mill and its luck stay as they were dealt.
+  claim every other in 0..seat_count {
+    other == seat or @inspections[other] == (old @inspections)[other]
+  }
+
+  claim identical(self, Secrets { ..old self, inspections: @inspections })
+
+  seen = Inspection { frame, condition: @conditions[Int(frame.shaft)][frame.place] }
+  @inspections[seat].push(seen)
+  seen
 }
 
 // Runs a shaft for one shift.

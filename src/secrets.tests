@@ -31,3 +31,12 @@ test "conditions are dealt as often as the table says, and each insurer looks wh
     expect (shared - 500).abs() < 80
   }
 }
+
+test "a frame that's shown later is true too, and uses up no luck" (seed: u32, frame: Frame) {
+  var secrets = Secrets(random.new(seed)), untouched = Secrets(random.new(seed))
+  seen = secrets.show(0, frame)
+  expect seen
+    == Inspection { frame, condition: untouched.conditions[Int(frame.shaft)][frame.place] }
+  expect secrets.inspected_by(0) == untouched.inspected_by(0) + [seen]
+  expect List.filled_by(20, _ => secrets.spin(:c)) == List.filled_by(20, _ => untouched.spin(:c))
+}
