@@ -1,9 +1,10 @@
 // Reads what the player types. An answer is a line's words, in lower case.
 import ./book { Quote }
 import ./cover { Layer }
+import ./game { Game }
 import ./insurers { Pounds, you }
-import ./market { Market, Request, layer_step, spare }
-import ./mill { Frame, Shaft }
+import ./market { Market, Request, inspection_fee, layer_step, spare }
+import ./mill { Frame, Shaft, frames_per_shaft }
 import ./words { listed, money, name }
 
 // An answer that can't be used. The player is told why, and asked again.
@@ -99,4 +100,32 @@ pub fn seller(answer: [Text], market: Market, quotes: [Quote]) -> Quote {
   fail Mistake {
     message: "You can't afford {money(quote.premium)} a shift: you have {left} to spare.",
   }
+}
+
+fn frame_named(word: Str) -> Frame? {
+  for shaft in Shaft.all {
+    for place in 0..frames_per_shaft {
+      frame = Frame { shaft, place }
+      if frame.label().equals_no_case_ascii(word) { return frame }
+    }
+  }
+
+  none
+}
+
+// Reads the words that follow "inspect".
+pub fn frame_to_inspect(answer: [Text], game: Game) -> Frame {
+  claim if succeeds { game.inspection_refusal(result) is none }
+
+  frame = frame_named(answer.join(" "))
+    else fail Mistake { message: "Name one frame, as in inspect B3." }
+  refusal = game.inspection_refusal(frame) else return frame
+  message: Text = match refusal {
+    :already_seen => "You've already seen {frame.label()}."
+    :once_a_day => "The inspector comes only once a day."
+    :short_of_cash =>
+      "An inspection costs {money(inspection_fee)}, and you have {money(game.market.cash[you])}."
+  }
+
+  fail Mistake { message }
 }

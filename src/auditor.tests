@@ -24,6 +24,8 @@ type Ledger {
   stopped: List<Frame> = [],  // The frames and the journey of the latest breakdown.
   legs: List<Leg> = [],
   defaulters: Set<Text> = Set(),
+  seen: Map<Text, Text> = Map(),  // What you've been told of each frame's condition, or "?".
+  inspection_day: Int = 0,
   premiums: Int = 0,
   borne: Int = 0,
   unpaid: Int = 0,
@@ -58,9 +60,19 @@ fn Ledger.pay(edit self, name: Str, amount: Int) {
 
 fn Ledger.read_trading(edit self, words: [Text]) {
   match words {
-    [label, value, _, snaps, ..] if label.size == 2 and snaps.has('/') => {
+    [label, value, condition, snaps, ..] if label.size == 2 and snaps.has('/') => {
       expect @frames.get_or_insert(label, Frame { value: pounds(value) }).value == pounds(value)
+      expect @seen.get_or_insert(label, condition) == condition
     }
+    ["You", "pay", fee, "to", "inspect", label, .., condition] => {
+      expect pounds(fee) == 18 and @inspection_day < @day and (@seen.get(label) else "?") == "?"
+      @inspection_day = @day
+      @seen[label] = condition
+      @pay_for_inspection()
+    }
+    ["An", "inspection", "costs", .., cash] =>
+      expect @cash.get("You") == pounds(cash) and pounds(cash) < 18
+    ["The", "inspector", "comes", ..] => expect @inspection_day == @day
     ["The", "mill", "invites", ..] => {
       labels = words.filter(word => word.size == 2 and word[1].is_digit())
       expect not labels.is_empty()
@@ -110,6 +122,15 @@ fn Ledger.read_trading(edit self, words: [Text]) {
     }
     else => {}
   }
+}
+
+fn Ledger.pay_for_inspection(edit self) {
+  @pay("You", -18)
+  opponents = @cash.keys().filter(name => name != "You")
+  for name in opponents { @pay(name, 18 / opponents.size) }
+
+  // If it's your turn to buy cover, that's about to be shown again, on the same call.
+  _ = @turns.pop()
 }
 
 fn Ledger.net_premiums(self, name: Str, shaft: Str) -> Int {

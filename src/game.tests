@@ -1,3 +1,4 @@
+import ./answers { Mistake, frame_to_inspect }
 import ./fixtures { empty_market, insure, market_with_cash, ruin }
 import ./story
 
@@ -165,7 +166,10 @@ test "you may inspect one new frame a day, and unused days don't add up" {
 test "an inspection needs £18 of cash, however much you have to spare" {
   game = Game { ..Game(1), market: market_with_cash(17, 183) }
   expect (game.market.cash[you], game.market.spare_cash(you)) == (17, 200)
-  expect game.inspection_refusal(a1) == :short_of_cash
+  expect frame_to_inspect(["a1"], game) fails Mistake {
+    message: "An inspection costs £18, and you have £17.",
+  }
+
   expect game.inspection_refusal(a2) == :already_seen
 }
 

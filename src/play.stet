@@ -41,23 +41,58 @@ fn say(lines: [Text]) {
   for line in lines { Console.print(line) }
 }
 
-// Asks until `understand` accepts the answer. A blank line means pass.
-fn Session.ask<T: Owned>(edit self, question: Str, understand: fn([Text]) -> T fails Mistake) -> T {
+// Asks until the answer isn't just something to look up. A blank line means pass.
+fn Session.next_answer(edit self, question: Str) -> List<Text> {
   loop {
     Console.print("> {question}")
     answer = answers.words_of(@input.read_line() else fail Quit {})
     match answer {
+      [] => return ["pass"]
       ["quit"] => fail Quit {}
       ["help"] => say([help.trim_end()])
       ["mill"] => for shaft in Shaft.all { say(screens.frames(@game.view(you), shaft)) }
       ["contracts"] => say(screens.contracts(@game.market) + [screens.cash(@game.market)])
       ["levy"] => say(screens.levies(@game.market))
-      else => {
-        return understand(if answer.is_empty() { ["pass"] } else { answer }) catch mistake {
-          Console.print(mistake.message)
-          continue
-        }
-      }
+      else => return answer
+    }
+  }
+}
+
+// Asks until `understand` accepts the answer.
+fn Session.ask<T: Owned>(edit self, question: Str, understand: fn([Text]) -> T fails Mistake) -> T {
+  loop {
+    answer = @next_answer(question)
+    if answer is ["inspect", ..] {
+      Console.print("You can inspect when you're asked for bids or for a layer.")
+      continue
+    }
+
+    return understand(answer) catch mistake {
+      Console.print(mistake.message)
+      continue
+    }
+  }
+}
+
+// After an inspection, the question has to be worked out and shown again.
+type Reply<T> = answered(T) | inspected
+
+// Asks until `understand` accepts the answer, or you inspect a frame.
+fn Session.ask_or_inspect<T: Owned>(
+  edit self,
+  question: Str,
+  understand: fn([Text]) -> T fails Mistake,
+) -> Reply<T> {
+  loop {
+    answer = @next_answer(question)
+    {
+      if answer is not ["inspect", ..] { return :answered(understand(answer)) }
+
+      frame = answers.frame_to_inspect(answer[1..], @game)
+      Console.print(screens.finding(@game.inspect(frame)))
+      return :inspected
+    } catch mistake {
+      Console.print(mistake.message)
     }
   }
 }
@@ -87,6 +122,14 @@ fn Session.bid_for_frames(edit self, shaft: Shaft) {
   frames = @game.uninsured_frames(shaft)
   if frames.is_empty() { return }
 
+  loop {
+    :answered(bids) = @invite_bids(shaft, frames) else continue
+    say(screens.opened_bids(@game.hold_tenders(bids)))
+    return
+  }
+}
+
+fn Session.invite_bids(edit self, shaft: Shaft, frames: [Frame]) -> Reply<List<(Frame, Pounds?)>> {
   view = @game.view(you)
   advice = frames.map(frame => (frame, view.bid(frame)?.premium))
   example = advice.map(((_, bid)) => bid.map(premium => "{premium}") else "-").join(" ")
@@ -98,7 +141,7 @@ fn Session.bid_for_frames(edit self, shaft: Shaft) {
         "Each shift, the mill levies half of what you keep above {money(levy_allowance)} on a shaft.",
       ]
   )
-  bids = @ask(
+  @ask_or_inspect(
     "Your premiums a shift (- skips a frame), clerk (bids {example}) or pass?",
     answer => {
       match answer {
@@ -108,7 +151,6 @@ fn Session.bid_for_frames(edit self, shaft: Shaft) {
       }
     },
   )
-  say(screens.opened_bids(@game.hold_tenders(bids)))
 }
 
 fn no_bid(frame: Frame) -> (Frame, Pounds?) { (frame, none) }
@@ -150,28 +192,38 @@ fn Session.offer_cover(edit self, buyer: Seat) {
 fn Session.seek_cover(edit self) {
   claim Game.call_for_quotes.calls.size <= 3
 
-  // Once a call has come to nothing, the clerk would only suggest much the same layer again.
-  var is_clerk_hopeful = true
-  for used in 0..calls_per_day {
+  // Once a call has come to nothing, the clerk would only suggest much the same layer again, unless
+  // an inspection has told it something new.
+  var is_clerk_hopeful = true, used = 0
+  while used < calls_per_day {
     view = @game.view(you)
     left = (calls_per_day - used).with_noun("call")
     heading = "Your turn to buy cover, with {left} for quotes left today."
     say([heading] + screens.risks(view, @game.running_shafts()))
-    request = @choose_layer(if is_clerk_hopeful { view.worst_risk() } else { none }) else return
+    advice = if is_clerk_hopeful { view.worst_risk() } else { none }
+    :answered(wanted) = @choose_layer(advice) else {
+      is_clerk_hopeful = true
+      continue
+    }
+
+    request = wanted else return
+    used += 1
     chosen = @choose_seller(request, @game.call_for_quotes(request, none))
     @conclude(request, chosen)
     is_clerk_hopeful = chosen is not none
   }
 }
 
-fn Session.choose_layer(edit self, advice: Request?) -> Request? {
-  claim if succeeds and result is some(request) { request.buyer == you or advice == request }
+fn Session.choose_layer(edit self, advice: Request?) -> Reply<Request?> {
+  claim if succeeds and result is :answered(some(request)) {
+    request.buyer == you or advice == request
+  }
 
   market = copy @game.market
   running = @game.running_shafts()
   hint = advice.map(wanted => "asks {wanted.shaft.letter} {wanted.layer.from} {wanted.layer.to}")
     else "passes"
-  @ask("A layer (such as A 100 300), clerk ({hint}) or pass?", answer => match answer {
+  @ask_or_inspect("A layer (such as A 100 300), clerk ({hint}) or pass?", answer => match answer {
     ["clerk"] => advice
     ["pass"] => none
     else => some(answers.request(answer, market, running))

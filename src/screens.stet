@@ -3,8 +3,8 @@ import ./book { Quote }
 import ./cover { Contract }
 import ./game { Tender }
 import ./insurers { seats, you }
-import ./market { Market, Request }
-import ./mill { Frame, Shaft }
+import ./market { Market, Request, inspection_fee }
+import ./mill { Frame, Inspection, Shaft }
 import ./odds { chance_that }
 import ./pricing { View }
 import ./words { columns, does, listed, money, name, span }
@@ -40,6 +40,10 @@ pub fn frames(view: View, shaft: Shaft) -> List<Text> {
   [
     "Shaft {shaft.letter} is worth {money(book.value())}. Your clerk puts a jam at {jam_chance} a shift.",
   ] + columns(rows, [:left, :right, :left, :right, :right, :right])
+}
+
+pub fn finding(seen: Inspection) -> Text {
+  "You pay {money(inspection_fee)} to inspect {seen.frame.label()}, and find it {seen.condition.name}."
 }
 
 pub fn opened_bids(tenders: [Tender]) -> List<Text> {
