@@ -5,9 +5,18 @@ THE WEEK
 THE FRAMES
   In each shift, a sound frame snaps a thread 4% of the time, a worn one 15% and
   a rickety one 40%. Half of all frames are sound, and a fifth are rickety.
-  Each insurer has privately seen one frame on each shaft.
+  Each insurer starts by privately seeing one frame on each shaft.
   A snap stops its frame for that shift. It may also jam the shaft and stop all
   four: 30% of snaps do on A, 50% on B and 70% on C.
+
+THE INSPECTOR
+  When you're asked for bids or for a layer, type "inspect B3" to see any frame
+  that you haven't seen, even on a shaft that hasn't started. You may do so once
+  a day, and it uses no turn or call. Your tables and your clerk use what you
+  find for the rest of the week.
+  It costs £18 of your cash at once, whatever your spare cash, so it can leave
+  you short for your cover. Your opponents get £6 each, and share the part of
+  any that's ruined. They never learn which frame you saw, and never inspect.
 
 BIDS
   The lowest bidder insures a frame for the rest of the week. It earns its bid

@@ -403,3 +403,11 @@ test "what you found is remembered, and the inspector comes again the next day" 
   expect said[6].starts_with("You pay £18 to inspect B1, and find it sound.\n")
   expect said[7].ends_with("Cash: You £564, Horrocks £683, Murray £694, Strutt £714")
 }
+
+test "the opening lines name inspect, and the help gives its price and limits" with scenarios {
+  (opening, rest) = transcript("--seed 1", "help\n").cut_text("=== Monday")
+  expect opening.contains("inspect B3")
+  help = (try rest).replace("\n  ", " ")
+  expect help.contains(`asked for bids or for a layer, type "inspect B3" to see any frame`)
+  expect help.contains("once a day") and help.contains("It costs £18 of your cash at once")
+}

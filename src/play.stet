@@ -25,6 +25,7 @@ pub fn week(seed: Int) {
   Console.print("INSURING THE SPINNING MILL (seed {seed})")
   Console.print("Insure the frames, pass the risk around, and be the richest on Saturday night.")
   Console.print("At any question, you can type help, mill, contracts, levy or quit.")
+  Console.print("When you're asked for bids or a layer, inspect B3 buys a look at that frame.")
   while not session.game.is_over() {
     session.play_day() catch Quit(_) {
       say(["You close your ledger and go home."])
