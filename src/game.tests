@@ -1,5 +1,6 @@
 import ./answers { Mistake, frame_to_inspect }
 import ./fixtures { empty_market, insure, market_with_cash, ruin }
+import ./mill { Place }
 import ./story
 
 // Makes the morning's deals, with your seat played like the others.
@@ -185,4 +186,38 @@ test "an inspection may take your last pound, with nothing to spare, and doesn't
   expect game.market.cash == [0, 606, 606, 606] and not game.market.is_ruined[you]
   expect game.inspection_refusal(a3) == :once_a_day
   expect not game.work_shift().ruined.has(you)
+}
+
+test "a week goes the same whichever frames you inspect, if your own answers stay the same" {
+  set_time_limit(300s)
+  seed = each(1, 3)
+  frames = Shaft.all.flat_map(shaft => [Place(0), 1, 2, 3].map(place => Frame { shaft, place }))
+  weeks = [frames, frames.reversed()].map(order => {
+    var game = Game(seed), markets = List<Market>()
+    while not game.is_over() {
+      if order.first_where(frame => game.inspection_refusal(frame) is none) is some(frame) {
+        _ = game.inspect(frame)
+      }
+
+      trade_without_you(edit game)
+      _ = game.work_shift()
+      markets.push(game.market)
+    }
+
+    markets
+  })
+
+  expect weeks[0] == weeks[1] and weeks[0].last()?.cash[you] == 600 - 6 * 18
+}
+
+fn trade_without_you(edit game: Game) {
+  for shaft in game.running_shafts() {
+    _ = game.hold_tenders(game.uninsured_frames(shaft).map(frame => (frame, none)))
+  }
+
+  for seat in game.turn_order().filter(seat => seat != you) {
+    request = game.view(seat).worst_risk() else continue
+    quotes = game.call_for_quotes(request, none)
+    if game.view(seat).choose(request, quotes) is some(quote) { game.sign(request, quote) }
+  }
 }

@@ -411,3 +411,31 @@ test "the opening lines name inspect, and the help gives its price and limits" w
   expect help.contains(`asked for bids or for a layer, type "inspect B3" to see any frame`)
   expect help.contains("once a day") and help.contains("It costs £18 of your cash at once")
 }
+
+// If a change to the opponents moves one of these events, find another seed that has it.
+test "the figures add up if you inspect whenever you can" with scenarios {
+  set_time_limit(300s)
+  (seed, event, sequel) = each(
+    (44, "Murray is RUINED", "You pay £18"),
+    (637, "An inspection costs £18, and you have £17.\n> ", "=== The reckoning"),
+  )
+  labels = ["A", "B", "C"].flat_map(letter => [1, 2, 3, 4].map(number => "{letter}{number}"))
+  round = labels.map(label => "inspect {label}\n").join("") + "mill\ncontracts\nclerk\n"
+  printed = transcript("--seed {seed}", round.repeat(100))
+  expect (try printed.cut_text(event).1).contains(sequel)
+  audit(printed)
+}
+
+test "the figures add up with inspections among whatever else is typed" with scenarios {
+  set_time_limit(300s)
+  seed = each(0..4)
+  var luck = random.new(seed)
+  lines = List.filled_by(2000, _ => {
+    if luck.below(3) > 0 { return copy babble[luck.below(babble.size)] }
+    "inspect {["a", "B", "c", "d"][luck.below(4)]}{luck.below(6)}"
+  })
+
+  printed = transcript("--seed {seed}", lines.join("\n"))
+  expect printed.contains("You pay £18")
+  audit(printed)
+}

@@ -90,6 +90,8 @@ fn Session.ask_or_inspect<T: Owned>(
       if answer is not ["inspect", ..] { return :answered(understand(answer)) }
 
       frame = answers.frame_to_inspect(answer[1..], @game)
+
+      // allow(slow-guard): it looks at just the four seats.
       Console.print(screens.finding(@game.inspect(frame)))
       return :inspected
     } catch mistake {
