@@ -100,9 +100,34 @@ pub fn Game.inspect(edit self, frame: Frame) -> Inspection {
   claim @view(you).inspections == (old self).view(you).inspections + [result]
   claim @has_inspected_today and @day == old @day
 
+  // Opponents see nothing new, and the mill and its luck stay as they were dealt.
+  claim every seat in 1..seat_count { secrets.have_same_inspections(@secrets, old @secrets, seat) }
+
+  claim secrets.have_same_luck(@secrets, old @secrets)
+
   @market.pay_inspection_fee()
   @has_inspected_today = true
   @secrets.show(you, frame)
+}
+
+// Whichever frames you inspect in two games, and whatever you find, an opponent still can't tell
+// them apart, so `secrets_change_no_decision` goes on applying to them.
+pub fn inspections_stay_secret(
+  edit one: Game,
+  first: Frame,
+  edit other: Game,
+  second: Frame,
+  seat: Seat,
+) {
+  proved require seat != you and one.market == other.market
+  proved require secrets.have_same_inspections(one.secrets, other.secrets, seat)
+  proved require one.inspection_refusal(first) is none and other.inspection_refusal(second) is none
+
+  claim one.market == other.market
+  claim secrets.have_same_inspections(one.secrets, other.secrets, seat)
+
+  _ = one.inspect(first)
+  _ = other.inspect(second)
 }
 
 pub fn Game.uninsured_frames(self, shaft: Shaft) -> List<Frame> {

@@ -78,12 +78,26 @@ fn Session.ask<T: Owned>(edit self, question: Str, understand: fn([Text]) -> T f
 // After an inspection, the question has to be worked out and shown again.
 type Reply<T> = answered(T) | inspected
 
+// Says whether the game has kept count of the inspections that were made between these two moments.
+spec fn counts_inspections(earlier: Game, later: Game) -> Bool {
+  if earlier.has_inspected_today == later.has_inspected_today {
+    Game.inspect.calls.size == 0
+  } else {
+    Game.inspect.calls.size == 1 and later.has_inspected_today
+  }
+}
+
 // Asks until `understand` accepts the answer, or you inspect a frame.
 fn Session.ask_or_inspect<T: Owned>(
   edit self,
   question: Str,
   understand: fn([Text]) -> T fails Mistake,
 ) -> Reply<T> {
+  claim counts_inspections(old @game, @game)
+
+  // You're told of whatever you paid to see.
+  claim after Game.inspect returned seen { screens.finding(seen) called }
+
   loop {
     answer = @next_answer(question)
     {
@@ -101,6 +115,9 @@ fn Session.ask_or_inspect<T: Owned>(
 }
 
 fn Session.play_day(edit self) {
+  // You inspect at most once a day.
+  claim Game.inspect.calls.size <= 1
+
   // You have one turn a day to buy cover.
   claim if succeeds {
     Session.seek_cover.calls.size <= 1 and Game.work_shift.calls.size == 1
@@ -110,10 +127,16 @@ fn Session.play_day(edit self) {
     "=== {days[@game.day]}: shift {@game.day + 1} of {days.size} ===",
     screens.cash(@game.market),
   ])
-  for shaft in @game.running_shafts() { @bid_for_frames(shaft) }
+  for shaft in @game.running_shafts() {
+    invariant counts_inspections(old @game, @game)
+
+    @bid_for_frames(shaft)
+  }
+
   turns = @game.turn_order()
   for at, seat in turns {
     invariant Session.seek_cover.calls.size == turns[..at].count(each => each == you)
+    invariant counts_inspections(old @game, @game)
 
     if seat == you { @seek_cover() } else { @offer_cover(seat) }
   }
@@ -122,10 +145,14 @@ fn Session.play_day(edit self) {
 }
 
 fn Session.bid_for_frames(edit self, shaft: Shaft) {
+  claim counts_inspections(old @game, @game)
+
   frames = @game.uninsured_frames(shaft)
   if frames.is_empty() { return }
 
   loop {
+    invariant counts_inspections(old @game, @game)
+
     :answered(bids) = @invite_bids(shaft, frames) else continue
     say(screens.opened_bids(@game.hold_tenders(bids)))
     return
@@ -194,11 +221,14 @@ fn Session.offer_cover(edit self, buyer: Seat) {
 
 fn Session.seek_cover(edit self) {
   claim Game.call_for_quotes.calls.size <= 3
+  claim counts_inspections(old @game, @game)
 
   // Once a call has come to nothing, the clerk would only suggest much the same layer again, unless
   // an inspection has told it something new.
   var is_clerk_hopeful = true, used = 0
   while used < calls_per_day {
+    invariant counts_inspections(old @game, @game)
+
     view = @game.view(you)
     left = (calls_per_day - used).with_noun("call")
     heading = "Your turn to buy cover, with {left} for quotes left today."

@@ -43,6 +43,10 @@ pub spec fn have_same_inspections(one: Secrets, other: Secrets, seat: Seat) -> B
   one.inspections[seat] == other.inspections[seat]
 }
 
+pub spec fn have_same_luck(one: Secrets, other: Secrets) -> Bool {
+  one.conditions == other.conditions and identical(one.luck, other.luck)
+}
+
 // Shows an insurer one more frame.
 pub fn Secrets.show(edit self, seat: Seat, frame: Frame) -> Inspection {
   claim result.frame == frame and result.condition == @conditions[Int(frame.shaft)][frame.place]
@@ -53,7 +57,7 @@ pub fn Secrets.show(edit self, seat: Seat, frame: Frame) -> Inspection {
     other == seat or @inspections[other] == (old @inspections)[other]
   }
 
-  claim identical(self, Secrets { ..old self, inspections: @inspections })
+  claim have_same_luck(self, old self)
 
   seen = Inspection { frame, condition: @conditions[Int(frame.shaft)][frame.place] }
   @inspections[seat].push(seen)
