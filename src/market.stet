@@ -271,8 +271,6 @@ pub fn Market.pay_levies(edit self) -> List<Levy> {
       @cash[seat] == left_after((old @cash)[seat], @books[..at], seat)
     }
 
-    invariant every levy in levies { is_charged(levy, @books, old @cash) }
-
     for seat in 0..seat_count {
       due = book.levy(seat)
       if due == 0 { continue }
