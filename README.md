@@ -2,8 +2,8 @@
 
 A risk-trading game for the terminal. You and three computer insurers bid to cover twelve spinning
 frames, where one snapped thread can stop a whole shaft. Each of you has privately inspected three
-frames. Between shifts you sell one another layers of cover, and each breakdown shows where the bill
-went:
+frames, and you alone can pay to see more. Between shifts you sell one another layers of cover, and
+each breakdown shows where the bill went:
 
     SNAP! Thread parts on A4. Shaft A keeps turning.
     The mill loses £200. The bill travels:
@@ -29,6 +29,7 @@ shaft. Whoever has most cash after six shifts wins.
 |-|-|-|
 | for bids | `60 - 45 80` | bid that much a shift for each frame, skipping the second |
 | to buy cover | `A 100 300` | get quotes for the part of your bills from shaft A between £100 and £300 |
+| for bids or to buy cover | `inspect B3` | see that frame, once a day, for £18 that your opponents share |
 | for a seller | `murray` or `m` | take that quote |
 | to sell cover | `35` | offer it for £35 a shift |
 | anything | `clerk` or `pass` | follow your clerk's advice, or do nothing |
@@ -82,9 +83,19 @@ Each point says where its proof stops. They all cover the calls that finish.
   nobody, leaves no debt and adds nothing to the unpaid loss.
 - Each shift takes the levies once, after the premiums and lapses, and before any shaft is settled.
 - Signing for cover raises nobody's levy as things stand, and changes none but the buyer's. A lapse
-  can still raise one (see NOTES.md).
+  can still raise one.
 - That each levy is told, and in what order, is only tested. So are the tables, and that the clerk
   and the opponents count their levies.
+
+**The inspector**
+- You're charged £18 for an inspection just when a frame that you hadn't seen is added to your view,
+  and that happens at most once a day. What it says of the frame is true, as all inspections are.
+- The opponents who aren't ruined share the whole fee equally. It ruins nobody, and changes nothing
+  else in the public record, the frames or the luck to come.
+- The game refuses a frame just if you've seen it, you've had today's inspection or you have less
+  than £18 of cash.
+- Reading the frame's name, which questions allow it, the order of the refusals and that he comes
+  again next day are only tested. So are the words that you're told, and the fresh tables and advice.
 
 **Estimates**
 - No loss that the clerk or an opponent foresees from a breakdown is more than the mill would lose.
@@ -93,6 +104,8 @@ Each point says where its proof stops. They all cover the calls that finish.
 **Secrets**
 - Two games with the same public record, in which an insurer has made the same inspections, get the
   same bids, quotes, requests and choices of seller from it.
+- Two such games are still alike to an opponent after you inspect in each, whichever frames you chose
+  and whatever you found. So it decides the same, until you yourself do something different.
 - Those are the decisions that the game acts on. An opponent's bids, quotes, requests and choices of
   seller, including a choice to do nothing, are the ones that its own view gives. That each
   opponent gets its turn, and that each bare frame is put up for bids, is only tested.
@@ -105,8 +118,8 @@ Each point says where its proof stops. They all cover the calls that finish.
 ## What's checked as it runs
 
 Overflow, indexes, that a deal is legal and its parties aren't ruined, and that no shift is worked
-after the game is over. A failed check stops the game. That none fails is only tested, by whole games
-of sensible and of random answers.
+or frame inspected after the game is over. A failed check stops the game. That none fails is only
+tested, by whole games of sensible and of random answers.
 
 ## What's only tested
 
@@ -117,8 +130,8 @@ of sensible and of random answers.
 - What an insurer keeps is also compared with a count of each pound, on generated frames and cover.
 - A journey's steps are told in an order that the money could have taken.
 - What's printed. An auditor that shares no code with the game reads whole games, keeps its own
-  books, and checks the cash, journeys, lapses, levies, ruins, turns and reckoning. The tables' odds
-  and averages are compared with sums that were worked out separately.
+  books, and checks the cash, inspections, journeys, lapses, levies, ruins, turns and reckoning. The
+  tables' odds and averages are compared with sums that were worked out separately.
 - The luck, the opponents' judgment and the reading of your answers.
 
 ## The code
