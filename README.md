@@ -42,7 +42,8 @@ leaves out levies, both yours and your sellers'.
 
 ## What's proved
 
-Each point says where its proof stops. They all cover the calls that finish.
+These proofs are about the game's own books. Reading what you type, and printing the tables, the
+journeys and the other messages, are only tested. So is that the game never crashes or hangs.
 
 **Breakdowns**
 - The cash that the insurers lose plus the unpaid remainder is exactly the value of the frames that
@@ -58,9 +59,8 @@ Each point says where its proof stops. They all cover the calls that finish.
 **Ruin and the end**
 - Whoever leaves the mill or a buyer short is ruined, and a breakdown ruins nobody else.
 - From the end of that shift, a ruined insurer has no cash, policies, contracts or turns.
-- The game counts as over just when six shifts have run, you're ruined or all your opponents are,
-  and its leaders are the richest who still stand. That play stops there and names them is only
-  tested.
+- The game counts as over exactly when six shifts have run, you're ruined or all your opponents are.
+  Its winners are the richest who aren't ruined. That play stops there is only tested.
 
 **Premiums**
 - The insurers' total cash changes only by the mill's premiums, the losses that they bear and the
@@ -73,7 +73,7 @@ Each point says where its proof stops. They all cover the calls that finish.
   cover that's left, so nobody goes below £0. Which contracts lapse when someone is short, and in
   what order, is only tested.
 - An auction goes to a lowest bid, unless every bid is above the frame's value. The market takes
-  your bids and quotes unchanged. Ties, and getting what you typed to the market, are only tested.
+  your bids and quotes unchanged. Who wins a tie is only tested.
 - You have at most one turn a day to buy cover, with at most three calls for quotes.
 
 **Levies**
@@ -84,36 +84,34 @@ Each point says where its proof stops. They all cover the calls that finish.
 - Each shift takes the levies once, after the premiums and lapses, and before any shaft is settled.
 - Signing for cover raises nobody's levy as things stand, and changes none but the buyer's. A lapse
   can still raise one.
-- That each levy is told, and in what order, is only tested. So are the tables, and that the clerk
-  and the opponents count their levies.
+- That the clerk and the opponents count their levies is only tested.
 
 **The inspector**
-- You're charged £18 for an inspection just when a frame that you hadn't seen is added to your view,
-  and that happens at most once a day. What it says of the frame is true, as all inspections are.
-- The opponents who aren't ruined share the whole fee equally. It ruins nobody, and changes nothing
-  else in the public record, the frames or the luck to come.
-- The game refuses a frame just if you've seen it, you've had today's inspection or you have less
-  than £18 of cash.
-- Reading the frame's name, which questions allow it, the order of the refusals and that he comes
-  again next day are only tested. So are the words that you're told, and the fresh tables and advice.
+- You're charged £18 exactly when you get a look at a frame that you hadn't seen, and at most once
+  a day. Every inspection finds the frame's true condition.
+- The opponents who aren't ruined share the whole fee equally. Paying it ruins nobody and changes
+  nothing but cash. An inspection changes neither the frames nor the luck to come.
+- The rules allow an inspection unless you've seen that frame, you've had today's inspection or you
+  have less than £18 of cash.
+- It's only tested that you can call him at the right questions and again the next day, which
+  refusal you get, and that the tables and advice are then worked out afresh.
 
 **Estimates**
-- No loss that the clerk or an opponent foresees from a breakdown is more than the mill would lose.
-  The averages and prices that are made from those losses are only tested.
+- The clerk and the opponents never expect to lose more from a breakdown than the mill would.
+- That's only a ceiling. The estimates themselves, and the prices made from them, are only tested.
+  You can lose more than your "Worst loss", and nothing proves that the clerk's advice is good.
 
 **Secrets**
-- Two games with the same public record, in which an insurer has made the same inspections, get the
-  same bids, quotes, requests and choices of seller from it.
-- Two such games are still alike to an opponent after you inspect in each, whichever frames you chose
-  and whatever you found. So it decides the same, until you yourself do something different.
-- Those are the decisions that the game acts on. An opponent's bids, quotes, requests and choices of
-  seller, including a choice to do nothing, are the ones that its own view gives. That each
-  opponent gets its turn, and that each bare frame is put up for bids, is only tested.
-- Your tables of frames, risks and quotes are given your own view. The compiler doesn't let the
-  conversation make a view, so it can't put your inspections in an opponent's seat.
-- The proofs take the `market` module to be the public record. That nothing secret is written there
-  rests on reading the code. That each insurer is dealt just three inspections, and that your clerk
-  advises from your view, is only tested.
+- An opponent's bids, quotes, requests for cover and choices of seller depend only on the public
+  record and its own inspections.
+- The game acts on just those decisions, including a choice to do nothing. That each opponent gets
+  its turn, and that each uninsured frame is put up for bids, is only tested.
+- When you inspect, your opponents see only the fee. Which frame you chose and what you found change
+  nothing that they know. That this holds for the rest of the week is only tested.
+- Your tables of frames, risks and quotes are made from your own inspections, and no opponent's.
+  That your clerk advises from those too, and that everyone starts with just three, is only tested.
+- The public record is the `market` module. That nothing secret is written there isn't proved, and
+  rests on reading the code.
 
 ## What's checked as it runs
 
