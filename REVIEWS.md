@@ -51,3 +51,43 @@ outcome.** The books stay right, but it can decide a game's cash by hundreds of 
      `inspect A3`, `pass`, `1`: the £900 layer lapses. Without the last inspection, it doesn't.
 5. **Who gets a ruined opponent's £6?** This is NOTES.md's first open question. Seed 9, 23 passes and
    `inspect A2`: Horrocks, who leads and is your last opponent, gets all £18. The ticket says £6.
+
+## 2027-01-09, of 5b34110
+
+### What I tried
+The review above checked the books, so I looked at the story, the decisions, the secrets and the luck.
+- 8,000 whole games through the built program, against a separate model. In 48,523 journeys, the
+  steps, folded laps, "at its limit" and "bought back" were right. So were tied bids and the winners.
+- The clerk's bids and prices against its own averages, and each choice of seller against the others.
+- 600 pairs of weeks with the same moves and different frames inspected. The opponents never differed.
+- 4,000 games without inspections print what they did before the inspector, but for the opening line.
+- On 2,000 seeds, the luck was the same however I played, and matched the help's percentages.
+- Forms of `--seed`, a 50 MB answer, a folder as input and a full output device.
+
+### Bugs
+I found no new one. The bug above is still there (seed 560).
+
+### For the owner to decide
+1. **Should the figures count the premiums that the bell is about to pay?** NOTES.md says that they
+   use "cash as it is now". So a seller that's about to be paid looks unable to pay, and selling it
+   cover looks free. The help and README.md don't warn of that.
+   - `yes clerk | tmp/main --seed 165`. On Wednesday, Horrocks wants £0-£350 of shaft B. You're told
+     that selling takes your average loss "from £172 to £170" and your worst "from £541 to £541", and
+     the clerk asks £50, against £210 and £215. With the bell's premiums counted, they go from £90 to
+     £159 and from £232 to £500. B jams, and you start Thursday with £109. Pass, and you have £409.
+   - In 2,000 games of following the clerk, 470 of its 5,999 sales looked worth their premium, but
+     weren't on average once the bell's premiums and levies were counted.
+2. **Should a bid allow for winning several frames?** NOTES.md says that it supposes one. In seed 7,
+   the clerk's first bids win all of A for £283 a shift, with a levy of £350: a sure loss, unless you
+   then buy cover. Winning for less than the levy came up for the clerk in 248 of 2,000 games, and
+   for an opponent in 768.
+3. **Should a buyer sign for a premium that, by its own figures, it can never get back?** This is
+   wider than the bug above: the premium is under the limit, but the buyer reckons that the seller
+   can't pay that much. `yes pass | tmp/main --seed 733`, Wednesday: Horrocks pays £209 a shift to
+   Strutt, who has £180, with no levy to save. Only the cash that it overlooks (question 1) makes
+   that worth anything. It came up in 10 of 2,000 games of passing.
+4. **Should the clerk never advise a layer that you've asked for before?** NOTES.md gives that rule
+   only for opponents, but it holds for the clerk too, all week. In
+   `{ yes clerk | head -n 22; echo A 800 850; } | tmp/main --seed 315`, it says "passes" on Thursday,
+   having asked for that layer on Tuesday. Ask for it yourself, and it "takes Strutt" at £11. The sums
+   are small, and it came up in 89 of 2,000 games.
