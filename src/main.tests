@@ -439,3 +439,26 @@ test "the figures add up with inspections among whatever else is typed" with sce
   expect printed.contains("You pay £18")
   audit(printed)
 }
+
+test "selling cover isn't free just because your own seller has yet to be paid" with scenarios {
+  expect transcript("--seed 389", "clerk\n".repeat(12)).contains("""
+    Strutt wants cover for £100-£400 of its bills from shaft B.
+    If you sell it, your average loss there goes from £106 to £177 a shift,
+    and your worst from £333 to £600.
+    > Your premium a shift, clerk (asks 188) or pass?
+    Quotes: Murray £143, You £188, Horrocks £150
+    Strutt signs with Murray at £143 a shift.
+    """)
+}
+
+test "a seller that pays more in premiums than it gets counts for less than its cash"
+    with scenarios {
+  expect transcript("--seed 863", "clerk\n".repeat(6)).contains("""
+    Quotes for £0-£450 of your bills from shaft B:
+      Seller    Its cash  Premium  Your average loss  Your worst  Your levy
+      Horrocks      £600     £229                £91        £250         £0
+      Murray        £600     £272                £91        £250         £0
+      Strutt        £628     £179               £185        £422         £0
+      (nobody)                                  £291        £700         £0
+    """)
+}

@@ -1,3 +1,4 @@
+import ./cover { Contract }
 import ./fixtures { empty_market, first_jams, first_snaps, insure, market_with_spare }
 import ./mill { Condition }
 
@@ -113,4 +114,22 @@ test "a seller that pays a levy on the shaft quotes as if there were none" {
   seller = view_of(market, 2, b1, :worn)
   cost = seller.cost_without_levy(:b, seller.book_with(request, 2))
   expect seller.quote(request)?.premium == (1.1 * cost).ceil().to_int()
+}
+
+test "a seller counts as having its spare cash less its levies on every shaft, or nothing" {
+  (spare_cash, counted) = each((400, 250), (120, 0), (-5, 0))
+  var books = empty_market().books
+  layer = Layer { from: 950, to: 1000 }
+  books[0].cover.add(Contract { buyer: 2, seller: 3, layer, premium: 630 - spare_cash })
+
+  var market = Market(books)
+  insure(edit market, :a, [1, 2, 2])
+  _ = market.award(Frame { shaft: :c, place: 3 }, [Quote { seat: 2, premium: 10 }])
+  expect market.spare_cash(2) == spare_cash
+  expect Shaft.all.map(shaft => market.book(shaft).levy(2)) == [100, 0, 50]
+
+  // The layer would pay for both of these frames, which are worth £300.
+  insure(edit market, :b, [1, 1])
+  buyer = view_of(market, 1, b1, :worn)
+  expect buyer.exposure(buyer.book_with(request, 2), buyer.forecast(:b)).worst == 300 - counted
 }
