@@ -26,6 +26,7 @@ type Ledger {
   defaulters: Set<Text> = Set(),
   seen: Map<Text, Text> = Map(),  // What you've been told of each frame's condition, or "?".
   inspection_day: Int = 0,
+  worst: Map<Text, Int> = Map(),  // Your "Worst loss" on each shaft, for as long as it has to hold.
   premiums: Int = 0,
   borne: Int = 0,
   unpaid: Int = 0,
@@ -69,6 +70,7 @@ fn Ledger.read_trading(edit self, words: [Text]) {
       @inspection_day = @day
       @seen[label] = condition
       @pay_for_inspection()
+      @worst.clear()
     }
     ["An", "inspection", "costs", .., cash] =>
       expect @cash.get("You") == pounds(cash) and pounds(cash) < 18
@@ -111,14 +113,16 @@ fn Ledger.read_trading(edit self, words: [Text]) {
       deal = Deal { ..asked, seller: seller.replace("you", "You"), premium: pounds(premium) }
       expect @quotes.take() is some(opened) and opened.contains("{deal.seller} {premium} ")
       @deals.push(deal)
+      @worst.clear()
     }
     ["A" | "B" | "C", name, insured, kept, levy] if insurers.has(name) and kept.contains("£") => {
       shaft = words[0]
       expect (pounds(insured), pounds(kept), pounds(levy))
         == (@insured(name, shaft), @kept(name, shaft), @levy(name, shaft))
     }
-    [shaft, net, levy, _, _, ..] if shaft is "A" | "B" | "C" and net.contains("£") => {
+    [shaft, net, levy, _, worst, ..] if shaft is "A" | "B" | "C" and net.contains("£") => {
       expect pounds(net) == @net_premiums("You", shaft) and pounds(levy) == @levy("You", shaft)
+      @worst[shaft] = pounds(worst)
     }
     else => {}
   }
@@ -189,6 +193,7 @@ fn Ledger.read_shift(edit self, line: Str, words: [Text]) {
     ["At", "rest", ..] => {
       @check_journey()
       expect words[2..].join(" ") == @settle()
+      @check_worst_loss()
     }
     [name, "is" | "are", "RUINED", ..] => @wind_up(name)
     else => {}
@@ -242,6 +247,7 @@ fn Ledger.pay_premiums(edit self) {
     }
 
     deal = @deals.remove(at)
+    @worst.clear()
     (from, to) = ends_of(deal.layer)
     @notices.push(
       "{deal.buyer} can't pay for £{from.with_commas()}-£{to.with_commas()} of shaft {deal.shaft}, so that cover lapses."
@@ -330,6 +336,16 @@ fn Ledger.settle(edit self) -> Text {
   @unpaid += unpaid
   if unpaid > 0 { parts.push("unpaid £{unpaid}") }
   "{parts.join(" + ")} = £{@stopped.sum(frame => frame.value)}"
+}
+
+// If nothing was signed, inspected or lapsed after your table of risks, the shift's first breakdown
+// costs you no more than that shaft's "Worst loss".
+fn Ledger.check_worst_loss(edit self) {
+  if @worst.get(@shafts.last() else panic("no shaft has run")) is some(worst) {
+    expect @total_of(leg => leg.to == "You") - @total_of(leg => leg.from == "You") <= worst
+  }
+
+  @worst.clear()
 }
 
 fn Ledger.wind_up(edit self, name: Str) {

@@ -1,9 +1,10 @@
 // Contracts, markets and outcomes for the tests.
+import random
 import ./book { Book, Quote }
 import ./cover { Contract, Cover, Layer }
 import ./insurers { Amounts, Pounds, Seat, seat_count, you }
-import ./market { Market, starting_cash }
-import ./mill { Frame, Outcome, Shaft }
+import ./market { Market, layer_step, starting_cash }
+import ./mill { Frame, Outcome, Shaft, frames_per_shaft }
 
 // Each deal is a buyer, a seller, and the two amounts of a layer.
 pub fn cover_of(deals: [(Seat, Seat, Pounds, Pounds)]) -> Cover {
@@ -82,4 +83,52 @@ pub fn market_with_cash(cash: Pounds, premium: Pounds) -> Market {
   _ = market.award(Frame { shaft: :c, place: 0 }, [Quote { seat: you, premium }])
   _ = market.pay_for(:c, first_snaps)
   market
+}
+
+// Frames and cover are dealt out by chance, at any premium that the rules allow. Up to two bells
+// have rung since, so there are often circles, levies and insurers with little or nothing to spare.
+pub fn drawn_market(edit luck: random.Rng) -> Market {
+  var books = empty_market().books
+  for edit book in books {
+    for edit listing in book.frames {
+      listing.value = layer_step * luck.between(2, 6)
+      if luck.below(5) == 0 { continue }
+      listing.policy = Quote {
+        seat: luck.below(seat_count),
+        premium: luck.between(1, listing.value),
+      }
+    }
+
+    for _ in 0..luck.below(10) {
+      (buyer, seller) = (luck.below(seat_count), luck.below(seat_count))
+      layer = drawn_layer(edit luck, book)
+      if buyer == seller or not book.cover.has_room(buyer, layer) { continue }
+      book.cover.add(Contract { buyer, seller, layer, premium: luck.between(1, layer.limit()) })
+    }
+  }
+
+  var market = Market(books)
+  for _ in 0..luck.below(3) {
+    _ = market.pay_premiums()
+    _ = market.pay_levies()
+  }
+
+  market
+}
+
+pub fn drawn_layer(edit luck: random.Rng, book: Book) -> Layer {
+  steps = book.value() / layer_step
+  from = luck.below(steps)
+  Layer { from: from * layer_step, to: luck.between(from + 1, steps) * layer_step }
+}
+
+// Every set of threads that can snap, with and without a jam.
+pub fn all_breakdowns() -> List<Outcome> {
+  var outcomes = List<Outcome>()
+  for threads in 1..1 << frames_per_shaft {
+    snapped = [(threads & 1) > 0, (threads & 2) > 0, (threads & 4) > 0, (threads & 8) > 0]
+    outcomes.extend([Outcome { snapped }, Outcome { snapped, is_jammed: true }])
+  }
+
+  outcomes
 }

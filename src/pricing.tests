@@ -1,5 +1,8 @@
+import random
 import ./cover { Contract }
-import ./fixtures { empty_market, first_jams, first_snaps, insure, market_with_spare }
+import ./fixtures {
+  all_breakdowns, drawn_market, empty_market, first_jams, first_snaps, insure, market_with_spare,
+}
 import ./mill { Condition }
 
 const b1 = Frame { shaft: :b, place: 0 }
@@ -132,4 +135,28 @@ test "a seller counts as having its spare cash less its levies on every shaft, o
   insure(edit market, :b, [1, 1])
   buyer = view_of(market, 1, b1, :worn)
   expect buyer.exposure(buyer.book_with(request, 2), buyer.forecast(:b)).worst == 300 - counted
+}
+
+test "if no cover lapses, each figure is what that breakdown would cost after the bell" (
+  seed: Int,
+) {
+  var luck = random.new(seed)
+  view = View { market: drawn_market(edit luck), seat: luck.below(seat_count), inspections: [] }
+  shaft = Shaft.all[luck.below(3)]
+  var after_bell = copy view.market
+  if not after_bell.pay_premiums().is_empty() { return }
+  _ = after_bell.pay_levies()
+
+  // A figure can be more than its insurer has, and then the breakdown takes all of that.
+  purse = after_bell.cash[view.seat]
+  book = view.market.book(shaft)
+  var dearest = 0
+  for outcome in all_breakdowns() {
+    var market = copy after_bell
+    cost = market.pay_for(shaft, outcome).borne[view.seat]
+    expect cost == min(view.exposure(book, [Scenario { outcome, chance: 1.0 }]).worst, purse)
+    dearest = max(dearest, cost)
+  }
+
+  expect dearest == min(view.exposure(book, view.forecast(shaft)).worst, purse)
 }
