@@ -29,6 +29,8 @@
 14. I'm charged for an inspection just when I'm shown a frame that I hadn't seen, at most once a day,
     and what I'm shown is true.
 15. My opponents' decisions never depend on which frame I inspected, or on what I found.
+16. If nothing is signed, inspected or lapses after my table of risks, the shift's first breakdown
+    costs me no more than that shaft's "Worst loss".
 
 ## Other rules
 src/help.txt gives the main rules of play. This is the fine print.
@@ -69,8 +71,11 @@ src/help.txt gives the main rules of play. This is the fine print.
   spare and asked again, on the same call.
 - The clerk's and the opponents' figures for their own losses suppose that they pay every bill in
   full, so a worst loss can be more than you have.
-- Those figures, "Worst loss" among them, take one shaft at a time, with everyone's cash as it is now
-  and no lapses. They leave out levies.
+- Those figures, "Worst loss" among them, take one shaft at a time, suppose no lapses and leave out
+  the insurer's own levy. They count each other insurer's cash as its spare cash less its levies on
+  all three shafts, or £0 if that's negative. Those are taken as things stand, without the bid or
+  deal that's being weighed.
+- "Its cash" in the table of quotes, and how much an insurer dislikes risk, go by cash in hand.
 - Opponents learn from snaps and quiet shifts, but draw no conclusions from anyone's prices.
 - Premiums are netted at the bell. An insurer's purse is its cash, plus the mill's premiums, plus
   those of all the cover that it has sold and that hasn't lapsed. Each contract's premium is taken
@@ -88,7 +93,7 @@ src/help.txt gives the main rules of play. This is the fine print.
   cover is about to lapse.
 - When the clerk or an opponent bids, picks a layer or chooses a seller, it counts the change in that
   same figure for one shift, pound for pound, before any markup. A bid supposes that it wins that
-  frame alone. Levies play no part in their quotes.
+  frame alone. A seller's own levy plays no part in its quotes.
 - The reminder of the levy comes before each question for bids. When that's asked again, it's repeated
   only after an inspection.
 - All of a shaft's snaps in one shift are one breakdown. Shafts are settled in the order A, B, C.

@@ -38,7 +38,7 @@ shaft. Whoever has most cash after six shifts wins.
 Your clerk can do sums but can't read people. If a rival bids high for a frame, or is keen to buy
 cover, ask yourself what it has seen. The clerk also takes one shaft at a time, so you can lose more
 than its "worst loss" if your cover lapses or your seller runs out of cash elsewhere. That figure
-leaves out levies, both yours and your sellers'.
+leaves out your own levy.
 
 ## What's proved
 

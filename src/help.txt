@@ -53,9 +53,8 @@ YOUR CLERK
   The clerk works out averages from your inspections and the snaps so far, but
   never wonders why a rival bids so high, or is so keen to buy. You should.
   Its "Worst loss" takes one shaft at a time. The loss can be larger if cover
-  lapses, or if a seller runs out of cash on another shaft. It can also be
-  larger if a levy leaves a seller short. "Average loss" and "Worst loss" leave
-  out your own levy, but the clerk's advice counts it.
+  lapses, or if a seller runs out of cash on another shaft. "Average loss" and
+  "Worst loss" leave out your own levy, but the clerk's advice counts it.
 
 AT ANY QUESTION
   mill       the frames, the odds and who insures what

@@ -106,7 +106,7 @@ test "at the terminal, every insurer decides as it would from its own view alone
 }
 
 test "cover is kept if the premiums due in the same shift pay for it" with scenarios {
-  var game = Game(130)
+  var game = Game(65)
   for day in 0..5 {
     if day > 0 { _ = game.work_shift() }
     _ = trade_in_silence(edit game)
@@ -114,8 +114,8 @@ test "cover is kept if the premiums due in the same shift pay for it" with scena
 
   var on_friday = copy game.market
   expect on_friday.pay_premiums() == []
-  expect on_friday.cash == [1197, 52, 1512, 0]
-  expect not transcript("--seed 130", "clerk\n".repeat(100)).contains("lapses")
+  expect on_friday.cash == [1608, 33, 0, 344]
+  expect not transcript("--seed 65", "clerk\n".repeat(100)).contains("lapses")
 }
 
 const babble = [
@@ -152,14 +152,14 @@ test "a game reaches its reckoning, with figures that add up, whatever is typed"
 test "the figures add up in games with the rarer events" with scenarios {
   set_time_limit(300s)
   (answer, seed, event) = each(
-    ("clerk", 2, "...and round those"),
+    ("clerk", 9, "...and round those"),
     ("clerk", 16, "You are RUINED"),
-    ("clerk", 36, "so that cover lapses"),
-    ("clerk", 44, " of a £"),
-    ("clerk", 186, "nobody wins"),
-    ("clerk", 250, "share the win"),
+    ("clerk", 8, "so that cover lapses"),
+    ("clerk", 128, " of a £"),
+    ("clerk", 218, "nobody wins"),
+    ("clerk", 1003, "share the win"),
     ("pass", 51, "Horrocks ruined, Murray ruined, Strutt ruined"),
-    ("pass", 31, "not insured"),
+    ("pass", 117, "not insured"),
   )
   printed = transcript("--seed {seed}", "{answer}\n".repeat(100))
   expect printed.contains(event)
@@ -167,26 +167,26 @@ test "the figures add up in games with the rarer events" with scenarios {
 }
 
 test "an opponent keeps a risk if it can't pay for any of the quotes" with scenarios {
-  tuesday = try transcript("--seed 56", "clerk\n".repeat(100)).cut_text("=== Tuesday").1
-  call = try tuesday.cut_text("Murray wants cover for £0-£250 of its bills from shaft A.\n").1
+  thursday = try transcript("--seed 107", "clerk\n".repeat(100)).cut_text("=== Thursday").1
+  call = try thursday.cut_text("Strutt wants cover for £0-£150 of its bills from shaft B.\n").1
   expect call.lines()[3..5]
-    == ["Quotes: Horrocks £212, Strutt £204, You £202", "Murray keeps the risk."]
+    == ["Quotes: You £94, Horrocks £148, Murray £102", "Strutt keeps the risk."]
 }
 
 test "a seller that you can't afford is refused, and you choose again on that call" with scenarios {
-  printed = transcript("--seed 114", "clerk\n".repeat(16) + "horrocks\nstrutt\n")
-  wednesday = try printed.cut_text("=== Wednesday").1
-  call = try wednesday.cut_text("Quotes for £250-£400 of your bills from shaft A:\n").1
+  printed = transcript("--seed 684", "clerk\n".repeat(21) + "horrocks\nstrutt\n")
+  thursday = try printed.cut_text("=== Thursday").1
+  call = try thursday.cut_text("Quotes for £0-£300 of your bills from shaft A:\n").1
   expect call.lines().first_items(11).join("\n") == """
       Seller    Its cash  Premium  Your average loss  Your worst  Your levy
-      Murray        £497     £101                £30        £200         £0
-      Strutt         £43      £12                £51        £350         £0
-      Horrocks      £835      £82                £30        £200         £0
-      (nobody)                                   £65        £350         £0
+      Strutt        £716     £119                £67        £300         £0
+      Horrocks      £286     £245                £67        £300         £0
+      Murray        £363     £209                £67        £300         £0
+      (nobody)                                  £211        £600         £0
     > A seller's name, clerk (takes Strutt) or pass?
-    You can't afford £82 a shift: you have £70 to spare.
+    You can't afford £245 a shift: you have £200 to spare.
     > A seller's name, clerk (takes Strutt) or pass?
-    You sign with Strutt at £12 a shift.
+    You sign with Strutt at £119 a shift.
 
     Your turn to buy cover, with 2 calls for quotes left today.
     """
@@ -417,7 +417,7 @@ test "the figures add up if you inspect whenever you can" with scenarios {
   set_time_limit(300s)
   (seed, event, sequel) = each(
     (44, "Murray is RUINED", "You pay £18"),
-    (637, "An inspection costs £18, and you have £17.\n> ", "=== The reckoning"),
+    (390, "An inspection costs £18, and you have £17.\n> ", "=== The reckoning"),
   )
   labels = ["A", "B", "C"].flat_map(letter => [1, 2, 3, 4].map(number => "{letter}{number}"))
   round = labels.map(label => "inspect {label}\n").join("") + "mill\ncontracts\nclerk\n"

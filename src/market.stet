@@ -58,6 +58,19 @@ pub fn Market.spare_cash(self, seat: Seat) -> Int {
   @cash[seat] + @books.sum(book => book.net_premiums(seat))
 }
 
+// What each insurer will have left to pay bills with, once it has paid its premiums and levies as
+// they stand. It supposes that no cover lapses.
+pub fn Market.cash_after_bell(self) -> Amounts {
+  claim every seat in 0..seat_count { result[seat] == left_after(spare(self, seat), @books, seat) }
+
+  var left: Amounts = [0; seat_count]
+  for seat in 0..seat_count {
+    left[seat] = max(@spare_cash(seat) - @books.sum(book => book.levy(seat)), 0)
+  }
+
+  left
+}
+
 // The richest of the insurers that aren't ruined.
 pub fn Market.leaders(self) -> List<Seat> {
   claim every seat in seats {

@@ -39,24 +39,30 @@ pub fn View.forecast(self, shaft: Shaft) -> List<Scenario> {
 // What an insurer stands to lose on one shaft in one shift.
 pub data Exposure { mean: F64, variance: F64, worst: Int }
 
-// A loss includes what a seller would fail to pay this insurer. But it supposes that this insurer
-// pays its own bills in full, or one that's nearly broke would think that every risk was free.
-fn View.loss(self, book: Book, outcome: Outcome) -> Int {
+// Returns this insurer's loss in each scenario, including what a seller would fail to pay it. The
+// others have what the bell will leave them as the market stands, even if `book` has a new deal.
+// But it supposes that this insurer pays its own bills in full, or one that's nearly broke would
+// think that every risk was free.
+fn View.losses(self, book: Book, scenarios: [Scenario]) -> List<Int> {
   // However often a bill goes round, nobody stands to lose more than the mill did.
-  claim 0 <= result <= mill_loss(book, outcome)
+  claim result.size == scenarios.size
+  claim every at, loss in result { 0 <= loss <= mill_loss(book, scenarios[at].outcome) }
 
-  bill = book.bill(outcome)
-  var cash = @market.cash
-  cash[@seat] = bill.loss()
-  settle(bill, book.cover, cash).borne[@seat]
+  after_bell = @market.cash_after_bell()
+  scenarios.map(scenario => {
+    bill = book.bill(scenario.outcome)
+    var cash = copy after_bell
+    cash[@seat] = bill.loss()
+    settle(bill, book.cover, cash).borne[@seat]
+  })
 }
 
 pub fn View.exposure(self, book: Book, scenarios: [Scenario]) -> Exposure {
   var mean = 0.0, mean_square = 0.0, worst = 0
-  for scenario in scenarios {
-    loss = @loss(book, scenario.outcome)
-    mean += scenario.chance * F64(loss)
-    mean_square += scenario.chance * F64(loss * loss)
+  for at, loss in @losses(book, scenarios) {
+    chance = scenarios[at].chance
+    mean += chance * F64(loss)
+    mean_square += chance * F64(loss * loss)
     worst = max(worst, loss)
   }
 

@@ -60,13 +60,13 @@ test "a buyer turns down dear cover, and cheap cover from a seller with no cash"
 }
 
 test "a buyer takes the best of the quotes that it can pay for" {
-  // The cheaper seller is down to £100, so the dearer one is the better buy.
-  (poor, sound) = (Quote { seat: 2, premium: 5 }, Quote { seat: 3, premium: 41 })
+  // The cheaper seller will have only £110, so the dearer one is the better buy.
+  (poor, sound) = (Quote { seat: 3, premium: 5 }, Quote { seat: 2, premium: 41 })
   (spare_cash, chosen): (Int, Quote?) =
     each((41, sound), (40, poor), (5, poor), (4, none), (-5, none))
   var market = market_with_spare(1, spare_cash - 20)
   insure(edit market, :b, [1, 1])  // These earn the other £20.
-  insure(edit market, :a, [2])
+  insure(edit market, :a, [3])
   for _ in 0..5 { _ = market.pay_for(:a, first_snaps) }
   expect view_of(market, 1, b1, :rickety).choose(request, [sound, poor]) == chosen
 }

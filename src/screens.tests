@@ -8,7 +8,8 @@ fn on_shaft_a(buyer: Seat, from: Pounds, to: Pounds) -> Request {
   Request { buyer, shaft: :a, layer: Layer { from, to } }
 }
 
-// You insure A1 and A2, and have bought one layer and sold another. Strutt is down to £100.
+// You insure A1 and A2, and have bought one layer and sold another. Strutt is down to £100, and
+// the bell will bring it £10.
 fn busy_market() -> Market {
   var market = empty_market()
   insure(edit market, :a, [you, you, 1])
@@ -59,7 +60,7 @@ test "your quotes show what you'd still lose with each seller, even one that's s
     Quotes for £200-£350 of your bills from shaft A:
       Seller    Its cash  Premium  Your average loss  Your worst  Your levy
       Murray        £600      £45                £56        £100         £0
-      Strutt        £100      £40                £67        £150         £0
+      Strutt        £100      £40                £65        £140         £0
       (nobody)                                   £93        £250         £0
     """
 }
