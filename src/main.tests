@@ -462,3 +462,11 @@ test "a seller that pays more in premiums than it gets counts for less than its 
       (nobody)                                  £291        £700         £0
     """)
 }
+
+test "the clerk bids at least each frame's average loss, though you may bid less" with scenarios {
+  printed = transcript("--seed 46", "clerk\n".repeat(11) + "1 1 1 1\n")
+  advice = printed.lines().filter_map(line => line.cut_text("clerk (bids ").1)
+  expect advice[0] == "103 103 58 151) or pass?"
+  expect advice[2] == "116 80 48 125) or pass?"
+  expect printed.count("You win at £1 ") == 4
+}
