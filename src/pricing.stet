@@ -36,6 +36,12 @@ pub fn View.forecast(self, shaft: Shaft) -> List<Scenario> {
   odds.forecast(@market.book(shaft), shaft, @inspections)
 }
 
+// What the mill loses on this frame in an average shift, by this insurer's odds.
+pub fn View.average_loss(self, frame: Frame) -> F64 {
+  stop_chance = chance_that(@forecast(frame.shaft), outcome => outcome.stops(frame.place))
+  stop_chance * F64(@market.book(frame.shaft).frames[frame.place].value)
+}
+
 // What an insurer stands to lose on one shaft in one shift.
 pub data Exposure { mean: F64, variance: F64, worst: Int }
 
@@ -101,6 +107,9 @@ pub fn View.bid(self, frame: Frame) -> Quote? uses nothing {
   claim if result is some(bid) {
     bid.seat == @seat and 1 <= bid.premium <= @market.book(frame.shaft).frames[frame.place].value
   }
+
+  // Whatever cover it holds, and whichever other frames it wins, a bid pays for the frame's losses.
+  claim if result is some(bid) { F64(bid.premium) >= @average_loss(frame) }
 
   var insured = copy @market.book(frame.shaft)
   insured.frames[frame.place].policy = Quote { seat: @seat, premium: 0 }

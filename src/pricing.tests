@@ -137,11 +137,23 @@ test "a seller counts as having its spare cash less its levies on every shaft, o
   expect buyer.exposure(buyer.book_with(request, 2), buyer.forecast(:b)).worst == 300 - counted
 }
 
+// Any insurer in a drawn market. It has seen one frame of each shaft.
+fn drawn_view(edit luck: random.Rng) -> View {
+  inspections = Shaft.all.map(shaft => {
+    Inspection {
+      frame: Frame { shaft, place: luck.below(4) },
+      condition: Condition.all[luck.below(3)],
+    }
+  })
+
+  View { market: drawn_market(edit luck), seat: luck.below(seat_count), inspections }
+}
+
 test "if no cover lapses, each figure is what that breakdown would cost after the bell" (
   seed: Int,
 ) {
   var luck = random.new(seed)
-  view = View { market: drawn_market(edit luck), seat: luck.below(seat_count), inspections: [] }
+  view = drawn_view(edit luck)
   shaft = Shaft.all[luck.below(3)]
   var after_bell = copy view.market
   if not after_bell.pay_premiums().is_empty() { return }
@@ -159,4 +171,18 @@ test "if no cover lapses, each figure is what that breakdown would cost after th
   }
 
   expect dearest == min(view.exposure(book, view.forecast(shaft)).worst, purse)
+}
+
+test "whichever frames an insurer wins, its bids pay for their losses on average" (seed: Int) {
+  var luck = random.new(seed)
+  view = drawn_view(edit luck)
+  for shaft in Shaft.all {
+    for place, listing in view.market.book(shaft).frames {
+      if listing.policy is not none { continue }
+      bid = view.bid(Frame { shaft, place }) else continue
+      expect F64(bid.premium) >= view.forecast(shaft).sum(scenario => {
+        if scenario.outcome.stops(place) { scenario.chance * F64(listing.value) } else { 0.0 }
+      })
+    }
+  }
 }

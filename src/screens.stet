@@ -31,7 +31,7 @@ pub fn frames(view: View, shaft: Shaft) -> List<Text> {
       if seen is some(inspection) { inspection.condition.name } else { "?" },
       "{listing.snaps}/{book.shifts_run}",
       percent(stop_chance),
-      about(stop_chance * F64(listing.value)),
+      about(view.average_loss(frame)),
       listing.policy.map(policy => priced(policy)) else "-",
     ])
   }
