@@ -58,6 +58,8 @@ src/help.txt gives the main rules of play. This is the fine print.
   then sign for one or inspect a frame.
 - The first turn moves round the table each day, and whoever is earlier in the turn wins a tied bid.
 - A premium is at least £1, and at most the frame's value or the layer's limit.
+- A bid by the clerk or an opponent is raised to at least the frame's average loss, by that bidder's
+  own odds, rounded up to a whole pound. You may still bid £1.
 - A frame with no insurer is put up for bids again each morning.
 - Layers begin and end at multiples of £50, and go no higher than the shaft's whole value.
 - A buyer's layers on one shaft can't overlap. It needn't insure any frame there to buy one.

@@ -40,6 +40,9 @@ cover, ask yourself what it has seen. The clerk also takes one shaft at a time, 
 than its "worst loss" if your cover lapses or your seller runs out of cash elsewhere. That figure
 leaves out your own levy.
 
+The clerk never bids less than a frame's average loss. But each bid supposes winning just that frame,
+so winning several can bring a levy that the bids don't pay for.
+
 ## What's proved
 
 These proofs are about the game's own books. Reading what you type, and printing the tables, the

@@ -21,6 +21,9 @@ THE INSPECTOR
 BIDS
   The lowest bidder insures a frame for the rest of the week. It earns its bid
   every shift, and is billed the frame's value every time that the frame stops.
+  The clerk and your opponents bid at least what they think that a frame loses
+  on average. Each bid supposes winning just that frame, so winning several can
+  bring a levy that the bids don't pay for.
 
 COVER
   Before a shift, insurers ask one another for quotes on layers of cover.

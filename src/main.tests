@@ -470,3 +470,9 @@ test "the clerk bids at least each frame's average loss, though you may bid less
   expect advice[2] == "116 80 48 125) or pass?"
   expect printed.count("You win at £1 ") == 4
 }
+
+test "the help warns that winning several frames can bring a levy" with scenarios {
+  help = transcript("--seed 1", "help\n").replace("\n  ", " ")
+  expect help.contains("Each bid supposes winning just that frame, so winning several can bring")
+  expect help.contains("bring a levy that the bids don't pay for.")
+}

@@ -99,7 +99,7 @@ fn View.price(self, cost: F64, limit: Pounds) -> Quote? {
   wanted = cost * temperaments[@seat].markup
   if wanted > F64(limit) { return none }
 
-  // The least premium is £1, even for a frame that this insurer's cover would pay for.
+  // The least premium is £1, even for a risk that this insurer's cover would pay for.
   Quote { seat: @seat, premium: wanted.ceil().to_int_clamped(1, limit) }
 }
 
@@ -113,7 +113,10 @@ pub fn View.bid(self, frame: Frame) -> Quote? uses nothing {
 
   var insured = copy @market.book(frame.shaft)
   insured.frames[frame.place].policy = Quote { seat: @seat, premium: 0 }
-  @price(@cost_of_change(frame.shaft, insured), insured.frames[frame.place].value)
+  value = insured.frames[frame.place].value
+  bid = try @price(@cost_of_change(frame.shaft, insured), value)
+  least = @average_loss(frame).ceil().to_int(0, value) else panic("a chance is between 0 and 1")
+  Quote { ..bid, premium: max(bid.premium, least) }
 }
 
 // The shaft's book as it would be if this seller took the layer.

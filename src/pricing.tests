@@ -22,10 +22,13 @@ test "a bid rises with the wear on the frame next door" {
   }
 }
 
-test "an insurer bids for a frame that its cover would pay for in full" {
+test "an insurer bids the average loss for a frame that its cover would pay for in full" {
   var market = empty_market()
   market.sign(request, Quote { seat: 2, premium: 5 })
-  expect view_of(market, 1, b1, :worn).bid(b2) == Quote { seat: 1, premium: 1 }
+
+  // B2 is worth £200, and runs with a chance of 0.855 * 0.925 * 0.9275 * 0.9275, so it loses
+  // £63.93.
+  expect view_of(market, 1, b1, :worn).bid(b2) == Quote { seat: 1, premium: 64 }
 }
 
 test "a seller asks more if the same jam would hit its own frames" {
