@@ -476,3 +476,32 @@ test "the help warns that winning several frames can bring a levy" with scenario
   expect help.contains("Each bid supposes winning just that frame, so winning several can bring")
   expect help.contains("bring a levy that the bids don't pay for.")
 }
+
+test "an opponent pays a layer's whole limit only if it also saves a levy" with scenarios {
+  (seed, passes, premium, wanted, deal) = each(
+    (931, 21, 450, "Horrocks wants cover for £200-£650", "Horrocks keeps the risk."),
+    (
+      931,
+      21,
+      449,
+      "Horrocks wants cover for £200-£650",
+      "Horrocks signs with you at £449 a shift.",
+    ),
+    (814, 9, 600, "Murray wants cover for £100-£700", "Murray signs with you at £600 a shift."),
+  )
+  printed = transcript("--seed {seed}", "pass\n".repeat(passes) + "{premium}\n")
+  call = try printed.cut_text("{wanted} of its bills from shaft C.\n").1
+  expect call.lines()[3..5] == ["Quotes: You £{premium}", deal]
+}
+
+test "the clerk passes over a quote that's a sure loss, but you may take it" with scenarios {
+  printed = transcript("--seed 1191", "clerk\n".repeat(25) + "murray\n")
+  expect printed.contains("""
+    Quotes for £300-£550 of your bills from shaft C:
+      Seller    Its cash  Premium  Your average loss  Your worst  Your levy
+      Murray        £287     £221               £181        £300         £0
+      (nobody)                                  £285        £500         £0
+    > A seller's name, clerk (passes) or pass?
+    You sign with Murray at £221 a shift.
+    """)
+}
