@@ -85,8 +85,8 @@ pub fn market_with_cash(cash: Pounds, premium: Pounds) -> Market {
   market
 }
 
-// Frames and cover are dealt out by chance, at any premium that the rules allow. Up to two bells
-// have rung since, so there are often circles, levies and insurers with little or nothing to spare.
+// Frames and cover are dealt out by chance, at any premium that the rules allow. Up to two shifts
+// have run since and ruined nobody, so there are often circles, levies and nearly empty purses.
 pub fn drawn_market(edit luck: random.Rng) -> Market {
   var books = empty_market().books
   for edit book in books {
@@ -111,6 +111,11 @@ pub fn drawn_market(edit luck: random.Rng) -> Market {
   for _ in 0..luck.below(3) {
     _ = market.pay_premiums()
     _ = market.pay_levies()
+    for shaft in Shaft.all {
+      var later = market
+      _ = later.pay_for(shaft, all_breakdowns()[luck.below(30)])
+      if not later.is_ruined.has(true) { market = later }
+    }
   }
 
   market

@@ -1,5 +1,5 @@
 // How a computer insurer prices risks and unloads them. Every decision is a method of a View.
-import ./book { Book, Quote, mill_loss }
+import ./book { Book, Quote, levy_due, mill_loss }
 import ./cover { Layer }
 import ./insurers { Pounds, Seat, seat_count }
 import ./market { Market, Request, layer_step, spare }
@@ -145,6 +145,16 @@ pub fn View.quote(self, request: Request) -> Quote? uses nothing {
 // be the cheapest if that seller is short of cash. Returns none if it would rather keep the risk.
 pub fn View.choose(self, request: Request, quotes: [Quote]) -> Quote? uses nothing {
   claim if result is some(quote) { quotes.has(quote) and quote.premium <= spare(@market, @seat) }
+
+  // There's some way for the shift to go in which the deal leaves the buyer better off.
+  claim if result is some(quote) {
+    (book, covered) = (@market.book(request.shaft), @book_with(request, quote.seat))
+    scenarios = @forecast(request.shaft)
+    (without, with_deal) = (@losses(book, scenarios), @losses(covered, scenarios))
+    any at in 0..scenarios.size {
+      with_deal[at] + levy_due(covered, @seat) + quote.premium < without[at] + levy_due(book, @seat)
+    }
+  }
 
   spare_cash = @market.spare_cash(@seat)
   affordable = quotes.filter(quote => quote.premium <= spare_cash)

@@ -1,9 +1,11 @@
 import random
 import ./cover { Contract }
 import ./fixtures {
-  all_breakdowns, drawn_market, empty_market, first_jams, first_snaps, insure, market_with_spare,
+  all_breakdowns, drawn_layer, drawn_market, empty_market, first_jams, first_snaps, insure,
+  market_with_spare,
 }
-import ./mill { Condition }
+import ./insurers { seats }
+import ./mill { Condition, Outcome }
 
 const b1 = Frame { shaft: :b, place: 0 }
 const b2 = Frame { shaft: :b, place: 1 }
@@ -152,6 +154,10 @@ fn drawn_view(edit luck: random.Rng) -> View {
   View { market: drawn_market(edit luck), seat: luck.below(seat_count), inspections }
 }
 
+fn View.loss_if(self, book: Book, outcome: Outcome) -> Int {
+  @exposure(book, [Scenario { outcome, chance: 1.0 }]).worst
+}
+
 test "if no cover lapses, each figure is what that breakdown would cost after the bell" (
   seed: Int,
 ) {
@@ -169,7 +175,7 @@ test "if no cover lapses, each figure is what that breakdown would cost after th
   for outcome in all_breakdowns() {
     var market = copy after_bell
     cost = market.pay_for(shaft, outcome).borne[view.seat]
-    expect cost == min(view.exposure(book, [Scenario { outcome, chance: 1.0 }]).worst, purse)
+    expect cost == min(view.loss_if(book, outcome), purse)
     dearest = max(dearest, cost)
   }
 
@@ -187,5 +193,52 @@ test "whichever frames an insurer wins, its bids pay for their losses on average
         if scenario.outcome.stops(place) { scenario.chance * F64(listing.value) } else { 0.0 }
       })
     }
+  }
+}
+
+// The highest premium at which some shift would still leave the buyer better off.
+fn View.dearest_worth_paying(self, wanted: Request, seller: Seat) -> Int {
+  (book, covered) = (@market.book(wanted.shaft), @book_with(wanted, seller))
+  gains = (all_breakdowns() + [fixtures.quiet]).map(outcome => {
+    (@loss_if(book, outcome) + book.levy(@seat))
+      - (@loss_if(covered, outcome) + covered.levy(@seat))
+  })
+
+  (gains.max() else panic("there are outcomes")) - 1
+}
+
+test "a buyer passes over just the quotes that can't leave it better off" (seed: Int) {
+  var luck = random.new(seed)
+  drawn = drawn_view(edit luck)
+
+  // Only a buyer with little cash is nervous enough to pay so much.
+  view = View { ..drawn, seat: try seats.min_by(seat => drawn.market.cash[seat]) }
+  for _ in 0..10 {
+    shaft = Shaft.all[luck.below(3)]
+    wanted = Request {
+      buyer: view.seat,
+      shaft,
+      layer: drawn_layer(edit luck, view.market.book(shaft)),
+    }
+
+    if view.market.refusal(wanted) is not none { continue }
+
+    // Each seller asks the most that's worth paying it, or £1 more.
+    var quotes = List<Quote>(), worthwhile = List<Quote>()
+    for seat in seats.filter(seat => seat != view.seat) {
+      dearest = view.dearest_worth_paying(wanted, seat)
+      quote = Quote { seat, premium: max(dearest + luck.below(2), 1) }
+      quotes.push(quote)
+      if quote.premium <= dearest { worthwhile.push(quote) }
+    }
+
+    best = worthwhile
+      .filter(quote => quote.premium <= view.market.spare_cash(view.seat))
+      .map(quote => {
+        (F64(quote.premium) + view.cost_of_change(shaft, view.book_with(wanted, quote.seat)), quote)
+      })
+      .filter(((cost, _)) => cost < 0.0)
+      .min_by(((cost, _)) => cost)
+    expect view.choose(wanted, quotes) == best?.1
   }
 }
