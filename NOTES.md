@@ -31,6 +31,8 @@
 15. My opponents' decisions never depend on which frame I inspected, or on what I found.
 16. If nothing is signed, inspected or lapses after my table of risks, the shift's first breakdown
     costs me no more than that shaft's "Worst loss".
+17. Neither the clerk nor an opponent takes a quote that, by its own figures, can't leave it better
+    off.
 
 ## Other rules
 src/help.txt gives the main rules of play. This is the fine print.
@@ -69,6 +71,10 @@ src/help.txt gives the main rules of play. This is the fine print.
 - A buyer may take any quote up to its spare cash, or none. The clerk and the opponents choose among
   those, and allow for a seller that may not be able to pay. Spare cash plays no part in which layer
   they ask for, or in their prices.
+- The clerk and the opponents pass over a quote unless its premium is less than the most that it
+  could save them in one shift. That's the largest cut in their loss, by their own figures, over all
+  the ways that the shaft can stop, plus the levy that it saves. A quiet shift counts as a cut of £0.
+  You may still take such a quote.
 - All quotes are shown. If you name a seller that you can't afford, you're told what you have to
   spare and asked again, on the same call.
 - The clerk's and the opponents' figures for their own losses suppose that they pay every bill in

@@ -141,8 +141,19 @@ pub fn View.quote(self, request: Request) -> Quote? uses nothing {
   @price(max(cost, least), request.layer.limit())
 }
 
-// Of the quotes that this buyer can pay for, returns the one that leaves it best off, which needn't
-// be the cheapest if that seller is short of cash. Returns none if it would rather keep the risk.
+// The most that this seller's cover could save its buyer in one shift, in losses and levy.
+fn View.greatest_saving(self, request: Request, seller: Seat) -> Int {
+  (book, covered) = (@market.book(request.shaft), @book_with(request, seller))
+  scenarios = @forecast(request.shaft)
+  (without, with_deal) = (@losses(book, scenarios), @losses(covered, scenarios))
+  cuts = List.filled_by(scenarios.size, at => without[at] - with_deal[at])
+  largest_cut = cuts.max() else panic("a forecast has scenarios")
+  largest_cut + book.levy(@seat) - covered.levy(@seat)
+}
+
+// Of the quotes that this buyer can pay for and could gain by, returns the one that leaves it best
+// off, which needn't be the cheapest if that seller is short of cash. Returns none if it would
+// rather keep the risk.
 pub fn View.choose(self, request: Request, quotes: [Quote]) -> Quote? uses nothing {
   claim if result is some(quote) { quotes.has(quote) and quote.premium <= spare(@market, @seat) }
 
@@ -157,13 +168,18 @@ pub fn View.choose(self, request: Request, quotes: [Quote]) -> Quote? uses nothi
   }
 
   spare_cash = @market.spare_cash(@seat)
-  affordable = quotes.filter(quote => quote.premium <= spare_cash)
-  costs = affordable.map(quote => {
+
+  // Without the second test, a buyer with little cash would pay more for safety than it could save.
+  eligible = quotes.filter(quote => {
+    quote.premium <= spare_cash and quote.premium < @greatest_saving(request, quote.seat)
+  })
+
+  costs = eligible.map(quote => {
     F64(quote.premium) + @cost_of_change(request.shaft, @book_with(request, quote.seat))
   })
 
   best = try costs.find_min_by(cost => cost)
-  if costs[best] < 0.0 { affordable[best] } else { none }
+  if costs[best] < 0.0 { eligible[best] } else { none }
 }
 
 // Returns the layer that this insurer most wants to be rid of: the one that costs it most, beyond
