@@ -505,3 +505,34 @@ test "the clerk passes over a quote that's a sure loss, but you may take it" wit
     You sign with Murray at £221 a shift.
     """)
 }
+
+test "you're warned of a lapse before each question for a layer or a premium" with scenarios {
+  warning = "As things stand, your cover for £700-£800 of shaft A will lapse at the bell.\n"
+  printed = transcript("--seed 158", "clerk\n".repeat(18) + "contracts\n" + "clerk\n".repeat(100))
+  (earlier, later) = printed.cut_text("=== Thursday")
+  expect not earlier.contains("will lapse")
+
+  thursday = (try later).cut_text("=== Friday").0
+  expect thursday.contains("Cash: You £9,")
+  expect thursday.contains("and your worst from £0 to £50.\n{warning}> Your premium a shift")
+
+  // The question is repeated after the list of contracts, but the warning isn't.
+  parts = thursday.split_text(warning).map(part => "{part}")
+  expect parts[1].contains("Cover in force:") and parts[1].count("> Your premium a shift") == 2
+  expect parts[1..].map(part => part.cut_text(" a shift").0.cut_text(" (").0)
+    == ["> Your premium", "> A layer", "> Your premium", "> Your premium"]
+  expect parts[4].contains("You can't pay for £700-£800 of shaft A, so that cover lapses.")
+}
+
+test "you're warned if the inspector's fee will make your cover lapse" with scenarios {
+  typed = "2 38 - -,inspect B4,A 0 350,strutt,A 400 450,horrocks,pass,309,231 - 46 106,1,B 0 250,"
+    + "clerk,inspect B3,B 0 450,clerk,pass,- 47 64 25,1,61,C 0 900,murray,inspect A3,"
+  printed = transcript("--seed 172", typed.replace(",", "\n"))
+  (before, after) = printed.cut_text("You pay £18 to inspect A3")
+  expect not (try before.cut_text("Quotes for £0-£900").1).contains("will lapse")
+  expect (try after).contains("""
+    £0-£900
+    As things stand, your cover for £0-£900 of shaft C will lapse at the bell.
+    > A layer
+    """)
+}
