@@ -20,6 +20,7 @@ type Ledger {
   offered: List<Text> = [],   // The frames that were put up for bids this morning.
   turns: List<Text> = [],     // Whoever has had a turn to buy cover today, once for each call.
   notices: List<Text> = [],   // The lapses and levies that the game has yet to announce.
+  warnings: List<Text> = [],  // The warnings of lapses that are due before the next question.
   shafts: List<Text> = [],    // The shafts that have run in this shift, in order.
   stopped: List<Frame> = [],  // The frames and the journey of the latest breakdown.
   legs: List<Leg> = [],
@@ -39,6 +40,7 @@ pub fn audit(printed: Str) {
     // This keeps the words and the amounts, without their punctuation.
     words = line.replace(",", "").words().map(word => copy word.trim_chars(ascii_set(".:")))
     ledger.read_trading(words)
+    ledger.read_warnings(line, words)
     ledger.read_shift(line, words)
     ledger.read_totals(words)
   }
@@ -124,6 +126,27 @@ fn Ledger.read_trading(edit self, words: [Text]) {
       expect pounds(net) == @net_premiums("You", shaft) and pounds(levy) == @levy("You", shaft)
       @worst[shaft] = pounds(worst)
     }
+    else => {}
+  }
+}
+
+// Between your table of risks or a rival's request and the question that follows, you're warned of
+// just the cover that you'd lose if the bell rang. You're warned at no other time.
+fn Ledger.read_warnings(edit self, line: Str, words: [Text]) {
+  match words {
+    ["Shaft", "Net", "premiums", ..] | [_, "wants", "cover", ..] => {
+      var rehearsal = Ledger { ..self, notices: [] }
+      rehearsal.pay_premiums()
+      @warnings = rehearsal.notices.filter_map(notice => {
+        cover = (try notice.strip_prefix("You can't pay for ")).cut_text(", so").0
+        "As things stand, your cover for {cover} will lapse at the bell."
+      })
+    }
+    ["As", "things", "stand", ..] => {
+      expect @warnings.first() == line
+      _ = @warnings.remove(0)
+    }
+    [">", ..] => expect @warnings == []
     else => {}
   }
 }

@@ -155,6 +155,7 @@ test "the figures add up in games with the rarer events" with scenarios {
     ("clerk", 9, "...and round those"),
     ("clerk", 16, "You are RUINED"),
     ("clerk", 8, "so that cover lapses"),
+    ("clerk", 158, "You can't pay for"),
     ("clerk", 128, " of a £"),
     ("clerk", 218, "nobody wins"),
     ("clerk", 1003, "share the win"),
@@ -535,4 +536,25 @@ test "you're warned if the inspector's fee will make your cover lapse" with scen
     As things stand, your cover for £0-£900 of shaft C will lapse at the bell.
     > A layer
     """)
+}
+
+// Buys cover from whoever will sell it, and sells it for £1, so that premiums soon outrun the cash.
+fn spendthrift_answer(edit luck: random.Rng) -> Text {
+  from = 50 * luck.below(8)
+  layer = "{["a", "b", "c"][luck.below(3)]} {from} {from + 50 * luck.between(1, 8)}"
+  "{layer}\n{["h", "m", "s"][luck.below(3)]}\n{["1", "pass", "contracts"][luck.below(3)]}\n"
+}
+
+test "a player who buys too much cover is warned of just what would lapse" with scenarios {
+  set_time_limit(300s)
+  var lapses = 0
+  for seed in 0..4 {
+    var luck = random.new(seed)
+    typed = List.filled_by(500, _ => spendthrift_answer(edit luck)).join("")
+    printed = transcript("--seed {seed}", typed)
+    audit(printed)
+    lapses += printed.count("You can't pay for")
+  }
+
+  expect lapses >= 8
 }
