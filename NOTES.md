@@ -33,6 +33,7 @@
     costs me no more than that shaft's "Worst loss".
 17. Neither the clerk nor an opponent takes a quote that, by its own figures, can't leave it better
     off.
+18. I'm warned of exactly the cover that I'd lose if the bell rang then.
 
 ## Other rules
 src/help.txt gives the main rules of play. This is the fine print.
@@ -90,6 +91,10 @@ src/help.txt gives the main rules of play. This is the fine print.
   from its buyer's purse, on shafts A, B and C, oldest first. The first that the purse can't meet
   lapses, and it all starts again without that one, until all that are left can be paid.
 - A lapse is final. Lapses are told in the order that they happen.
+- Just before the question for a layer, or for your premium on an opponent's layer, you're warned of
+  each contract that you bought and that would lapse if the bell rang now, in the order of lapsing.
+  The warnings come again with the table after an inspection, but not when only the question is
+  repeated.
 - What an insurer keeps on a shaft is the whole value of the frames that it insures there, less each
   part of that amount which lies in a layer that it has bought there. A seller's cash plays no part,
   and nor does cover that the insurer has sold.

@@ -34,7 +34,8 @@ COVER
   Your spare cash is your cash plus your net premiums on all three shafts.
   Nobody may sign for a premium that's above their spare cash.
   Premiums are netted as each shift starts. Cover that its buyer can't pay for
-  then lapses, and doesn't come back.
+  then lapses, and doesn't come back. Before you're asked for a layer or for your
+  premium on one, you're warned of any of your cover that would lapse.
 
 THE LEVY
   On each shaft, you keep the whole value of the frames that you insure, less

@@ -548,7 +548,7 @@ fn spendthrift_answer(edit luck: random.Rng) -> Text {
 test "a player who buys too much cover is warned of just what would lapse" with scenarios {
   set_time_limit(300s)
   var lapses = 0
-  for seed in 0..4 {
+  for seed in 0..10 {
     var luck = random.new(seed)
     typed = List.filled_by(500, _ => spendthrift_answer(edit luck)).join("")
     printed = transcript("--seed {seed}", typed)

@@ -182,6 +182,9 @@ pub fn Market.pay_premiums(edit self) -> List<(Shaft, Contract)> {
     result.is_empty() and @books == old @books
   }
 
+  // What lapses is just what was foretold, in the same order.
+  claim result == (old self).coming_lapses()
+
   // Each insurer gets just what it earns from the policies, and from the contracts that are left.
   claim every seat in 0..seat_count {
     @cash[seat] == (old @cash)[seat] + @books.sum(book => earnings(book, seat))
@@ -202,6 +205,12 @@ pub fn Market.pay_premiums(edit self) -> List<(Shaft, Contract)> {
   @cash = left
   @mill_premiums += @books.sum(book => book.mill_premiums())
   lapsed
+}
+
+// The contracts that would lapse if the bell rang now, in the order of lapsing.
+pub fn Market.coming_lapses(self) -> List<(Shaft, Contract)> {
+  var rehearsal = copy self
+  rehearsal.lapse_unpaid_cover()
 }
 
 // A lapse leaves its seller with less, so the search starts again after each one.

@@ -1,6 +1,7 @@
 import ./fixtures { Small, amounts, empty_market, first_jams, first_snaps, insure, ruin }
 import ./game { Shift }
 import ./mill { Place }
+import ./screens
 import ./story
 
 fn on_shaft_a(buyer: Seat, from: Pounds, to: Pounds) -> Request {
@@ -126,6 +127,15 @@ test "a lapse that leaves its seller short is told before the lapse that it caus
     "You can't pay for £0-£50 of shaft A, so that cover lapses.",
   ]
   expect market.cash == [0, 600, 600, 49]
+}
+
+test "you're warned of your own lapses in their order, even one that another's lapse causes" {
+  // Your purse of £50 meets the first premium, until Strutt can't pay you.
+  market = market_of([0, 600, 600, 49], [(0, 2, 50, :a), (0, 1, 60, :b), (3, 0, 50, :c)])
+  expect screens.lapse_warnings(market) == [
+    "As things stand, your cover for £50-£100 of shaft B will lapse at the bell.",
+    "As things stand, your cover for £0-£50 of shaft A will lapse at the bell.",
+  ]
 }
 
 test "a buyer that can't meet one premium still pays a later one that it can" {

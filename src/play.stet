@@ -207,7 +207,7 @@ fn Session.offer_cover(edit self, buyer: Seat) {
   view = @game.view(you)
   advice = view.quote(request)?.premium
   hint = advice.map(premium => "asks {premium}") else "passes"
-  say(screens.rival_request(view, request))
+  say(screens.rival_request(view, request) + screens.lapse_warnings(view.market))
   yours: Pounds? = @ask("Your premium a shift, clerk ({hint}) or pass?", answer => match answer {
     ["clerk"] => advice
     ["pass"] => none
@@ -232,7 +232,9 @@ fn Session.seek_cover(edit self) {
     view = @game.view(you)
     left = (calls_per_day - used).with_noun("call")
     heading = "Your turn to buy cover, with {left} for quotes left today."
-    say([heading] + screens.risks(view, @game.running_shafts()))
+    say(
+      [heading] + screens.risks(view, @game.running_shafts()) + screens.lapse_warnings(view.market)
+    )
     advice = if is_clerk_hopeful { view.worst_risk() } else { none }
     :answered(wanted) = @choose_layer(advice) else {
       is_clerk_hopeful = true

@@ -95,6 +95,14 @@ pub fn rival_request(view: View, request: Request) -> List<Text> {
   ]
 }
 
+pub fn lapse_warnings(market: Market) -> List<Text> {
+  market.coming_lapses()
+    .filter(((_, contract)) => contract.buyer == you)
+    .map(((shaft, contract)) => {
+      "As things stand, your cover for {span(contract.layer)} of shaft {shaft.letter} will lapse at the bell."
+    })
+}
+
 pub fn opened_quotes(quotes: [Quote]) -> Text {
   if quotes.is_empty() { return "Nobody will touch it." }
   "Quotes: {quotes.map(quote => priced(quote)).join(", ")}"
