@@ -558,3 +558,12 @@ test "a player who buys too much cover is warned of just what would lapse" with 
 
   expect lapses >= 8
 }
+
+test "the help says that later deals can raise your worst loss, and what cash it counts"
+    with scenarios {
+  help = transcript("--seed 1", "help\n").replace("\n  ", " ")
+  expect help.contains("Later deals, even between opponents, can raise it.")
+  expect help.contains(
+    "as its spare cash less its levies on all three shafts, or £0 if that's negative."
+  )
+}
