@@ -36,12 +36,16 @@ shaft. Whoever has most cash after six shifts wins.
 | anything | `help`, `mill`, `contracts`, `levy` or `quit` | see the rules, the frames, who covers whom or the levies, or leave |
 
 Your clerk can do sums but can't read people. If a rival bids high for a frame, or is keen to buy
-cover, ask yourself what it has seen. The clerk also takes one shaft at a time, so you can lose more
-than its "worst loss" if your cover lapses or your seller runs out of cash elsewhere. That figure
-leaves out your own levy.
+cover, ask yourself what it has seen.
 
-The clerk never bids less than a frame's average loss. But each bid supposes winning just that frame,
-so winning several can bring a levy that the bids don't pay for.
+The clerk's figures count each opponent's cash as its spare cash (its cash plus its net premiums)
+less its levies on all three shafts, or £0 if that's negative. They take things as they stand, one
+shaft at a time, and leave out your own levy. Later deals, even between opponents, can raise your
+"Worst loss". You can also lose more if cover lapses or your seller runs out of cash on another
+shaft. You're warned of any of your own cover that would lapse if the bell rang now.
+
+The clerk never bids less than a frame's average loss. But each bid supposes winning just that
+frame, so winning several can bring a levy that the bids don't pay for.
 
 ## What's proved
 

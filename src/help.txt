@@ -34,8 +34,8 @@ COVER
   Your spare cash is your cash plus your net premiums on all three shafts.
   Nobody may sign for a premium that's above their spare cash.
   Premiums are netted as each shift starts. Cover that its buyer can't pay for
-  then lapses, and doesn't come back. Before you're asked for a layer or for your
-  premium on one, you're warned of any of your cover that would lapse.
+  then lapses, and doesn't come back. Before you're asked for a layer or for
+  your premium on one, you're warned of any of your cover that would lapse.
 
 THE LEVY
   On each shaft, you keep the whole value of the frames that you insure, less
@@ -56,9 +56,13 @@ RUIN
 YOUR CLERK
   The clerk works out averages from your inspections and the snaps so far, but
   never wonders why a rival bids so high, or is so keen to buy. You should.
-  Its "Worst loss" takes one shaft at a time. The loss can be larger if cover
-  lapses, or if a seller runs out of cash on another shaft. "Average loss" and
-  "Worst loss" leave out your own levy, but the clerk's advice counts it.
+  Its figures count each opponent's cash as its spare cash less its levies on
+  all three shafts, or £0 if that's negative. That's as things stand, without
+  the bid or deal that's being weighed. "Its cash" is a seller's cash in hand.
+  "Worst loss" takes one shaft at a time. Later deals, even between opponents,
+  can raise it. The loss can also be larger if cover lapses, or if a seller runs
+  out of cash on another shaft. "Average loss" and "Worst loss" leave out your
+  own levy, but the clerk's advice counts it.
 
 AT ANY QUESTION
   mill       the frames, the odds and who insures what
