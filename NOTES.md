@@ -1,12 +1,7 @@
 # Notes
 
 ## Open questions
-- Who gets a ruined opponent's £6 of the inspector's fee? The ticket gives £6 to each of the three,
-  but a ruined insurer is out of the game with no cash (rule 7), and the money can't vanish (rule 13).
-  I kept the price at £18, and shared it among those who still stand: £9 each for two, or £18 for
-  one. The other way would be to charge you just £6 for each of them.
-- Should an inspection bring back a clerk that has given up for the day? It passes once a call for
-  quotes has come to nothing. I took "worked out afresh" to mean that it looks for a layer again.
+None.
 
 ## Rules that must always hold
 1. What the insurers finally bear, plus what goes unpaid, is exactly what the mill lost.
@@ -50,8 +45,9 @@ src/help.txt gives the main rules of play. This is the fine print.
 - Everyone starts with £600. A frame is worth £100 to £300.
 - Two insurers may have inspected the same frame. A breakdown doesn't change a frame's condition.
 - An inspection costs £18 of your cash at once, whatever your spare cash, so it can make your cover
-  lapse at the bell. The opponents who aren't ruined share it equally. Their prices may move with that
-  cash, but it draws on none of the seed's luck.
+  lapse at the bell. The opponents who aren't ruined share it equally: £6 each for three, £9 each
+  for two, or £18 for one. Their prices may move with that cash, but it draws on none of the seed's
+  luck.
 - After an inspection, the question's heading, table and advice are worked out and shown again. The
   frame then counts as one that you saw at the start. The clerk and the opponents never inspect.
 - A refused inspection costs nothing, doesn't use the day's one, and repeats just the question. You're
@@ -67,7 +63,7 @@ src/help.txt gives the main rules of play. This is the fine print.
 - Layers begin and end at multiples of £50, and go no higher than the shaft's whole value.
 - A buyer's layers on one shaft can't overlap. It needn't insure any frame there to buy one.
 - Each day you may call for quotes three times, and an opponent once. No opponent asks for the same
-  layer twice.
+  layer twice, and the clerk never advises a layer that you've asked for that week.
 - Spare cash counts the contracts as they stand, even those that will lapse, and may be below zero.
 - A buyer may take any quote up to its spare cash, or none. The clerk and the opponents choose among
   those, and allow for a seller that may not be able to pay. Spare cash plays no part in which layer
