@@ -184,6 +184,7 @@ pub fn Market.pay_premiums(edit self) -> List<(Shaft, Contract)> {
 
   // What lapses is just what was foretold, in the same order.
   claim result == (old self).coming_lapses()
+  claim if result.is_empty() { @books == old @books }
 
   // Each insurer gets just what it earns from the policies, and from the contracts that are left.
   claim every seat in 0..seat_count {
@@ -217,6 +218,7 @@ pub fn Market.coming_lapses(self) -> List<(Shaft, Contract)> {
 fn Market.lapse_unpaid_cover(edit self) -> List<(Shaft, Contract)> {
   // Everyone can pay for the cover that's left.
   claim every seat in seats { spare(self, seat) >= 0 }
+  claim if result.is_empty() { @books == old @books }
   claim if every seat in seats { spare(old self, seat) >= 0 } {
     result.is_empty() and @books == old @books
   }
@@ -305,6 +307,16 @@ pub fn Market.pay_levies(edit self) -> List<Levy> {
   }
 
   levies
+}
+
+// Unless cover lapses, the bell leaves each insurer just the cash that the estimates counted on.
+pub fn bell_leaves_what_was_counted(edit market: Market) -> Bool {
+  claim result
+
+  counted = market.cash_after_bell()
+  lapsed = market.pay_premiums()
+  _ = market.pay_levies()
+  not lapsed.is_empty() or market.cash == counted
 }
 
 // Records a shaft's shift and pays for what stopped. An insurer that can't pay in full is ruined,
