@@ -79,6 +79,8 @@ journeys and the other messages, are only tested. So is that the game never cras
 - If everyone's spare cash is zero or more at the bell, no cover lapses. Everyone can pay for the
   cover that's left, so nobody goes below £0. Which contracts lapse when someone is short, and in
   what order, is only tested.
+- The lapses that the game foresees are just those that the bell would bring, in the same order.
+  That you're warned of your own, at the right questions, is only tested.
 - An auction goes to a lowest bid, unless every bid is above the frame's value. The market takes
   your bids and quotes unchanged. Who wins a tie is only tested.
 - You have at most one turn a day to buy cover, with at most three calls for quotes.
@@ -105,8 +107,13 @@ journeys and the other messages, are only tested. So is that the game never cras
 
 **Estimates**
 - The clerk and the opponents never expect to lose more from a breakdown than the mill would.
-- That's only a ceiling. The estimates themselves, and the prices made from them, are only tested.
-  You can lose more than your "Worst loss", and nothing proves that the clerk's advice is good.
+- Their bids are never below the frame's average loss, as their own odds give it.
+- They take a quote only if, by their own figures, some shift would leave them better off after its
+  premium and their levy. That they pass over no other quote for that reason is only tested.
+- If no cover lapses, the bell leaves each insurer exactly its spare cash less its levies, or £0.
+  That the figures count that cash is only tested.
+- The odds and figures themselves, and the prices made from them, are only tested. Nothing proves
+  that the clerk's advice is good.
 
 **Secrets**
 - An opponent's bids, quotes, requests for cover and choices of seller depend only on the public
@@ -122,9 +129,10 @@ journeys and the other messages, are only tested. So is that the game never cras
 
 ## What's checked as it runs
 
-Overflow, indexes, that a deal is legal and its parties aren't ruined, and that no shift is worked
-or frame inspected after the game is over. A failed check stops the game. That none fails is only
-tested, by whole games of sensible and of random answers.
+Overflow, indexes, that a frame's average loss isn't above its value, that a deal is legal and its
+parties aren't ruined, and that no shift is worked or frame inspected after the game is over. A
+failed check stops the game. That none fails is only tested, by whole games of sensible and of
+random answers.
 
 ## What's only tested
 
@@ -133,10 +141,13 @@ tested, by whole games of sensible and of random answers.
   their own disaster.
 - Which cover lapses, and in what order, is compared with a slow model on generated debts.
 - What an insurer keeps is also compared with a count of each pound, on generated frames and cover.
+- If nothing is signed, inspected or lapses after your table of risks, the shift's first breakdown
+  costs you no more than that shaft's "Worst loss". The figures are compared with what every
+  breakdown really costs, in generated markets, and checked in whole games.
 - A journey's steps are told in an order that the money could have taken.
 - What's printed. An auditor that shares no code with the game reads whole games, keeps its own
-  books, and checks the cash, inspections, journeys, lapses, levies, ruins, turns and reckoning. The
-  tables' odds and averages are compared with sums that were worked out separately.
+  books, and checks the cash, inspections, journeys, lapses, warnings, levies, ruins, turns and
+  reckoning. The tables' odds and averages are compared with sums that were worked out separately.
 - The luck, the opponents' judgment and the reading of your answers.
 
 ## The code
