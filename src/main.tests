@@ -3,10 +3,12 @@ import random
 import server/scenarios { run_command }
 import ./auditor { audit }
 
-fn transcript(arguments: Str, input: Str) -> Text {
+// Types each answer on a line of its own, and returns all that the game printed.
+fn transcript(seed: Int, typed: [Text]) -> Text {
+  input = typed.map(answer => "{answer}\n").join("")
   var printed = ""
   scenarios.run(main, autostart: false, () => {
-    finished = run_command(arguments, input: input)
+    finished = run_command("--seed {seed}", input: input)
     expect finished.exit_code == 0 and finished.stderr == ""
     printed = finished.stdout
   })
@@ -14,25 +16,41 @@ fn transcript(arguments: Str, input: Str) -> Text {
   printed
 }
 
+// Returns the lines that follow each answer, up to the next question.
+fn replies(seed: Int, typed: [Text]) -> List<Text> {
+  parts = transcript(seed, typed).split_text(" or pass?\n").map(part => "{part}")
+  parts[1..].map(part => "{part.cut_text("\n> ").0}")
+}
+
+fn repeated(count: Size, typed: [Text]) -> List<Text> {
+  List.filled(count, copy typed).flat_map(round => round)
+}
+
+// Repeats these answers often enough to finish any game.
+fn all_week(typed: [Text]) -> List<Text> { repeated(100, typed) }
+
+// What the help command prints, with the lines of each section joined into one.
+fn unwrapped_help() -> Text { replies(1, ["help"])[0].replace("\n  ", " ") }
+
 test "a player who always passes ends the week with the cash they began with" with scenarios {
-  printed = transcript("--seed 1", each("pass\n", "\n").repeat(100))
+  printed = transcript(1, all_week([each("pass", "")]))
   expect (try printed.cut_text("=== The reckoning ===").1).contains("Cash: You £600,")
 }
 
 test "a mistake is explained, and the question is asked again" with scenarios {
-  printed = transcript("--seed 1", "1 2\n1 - - -\n")
+  printed = transcript(1, ["1 2", "1 - - -"])
   expect printed.contains("for each frame: A1, A2, A3 and A4.\n> Your premiums")
   expect printed.contains("A1  You win at £1 ")
 }
 
 test "quit or the end of the input ends the game" with scenarios {
-  expect transcript("--seed 1", each("QUIT\npass\n", ""))
-    .ends_with("pass?\n\nYou close your ledger and go home.\n")
+  typed: List<Text> = each(["QUIT", "pass"], [])
+  expect transcript(1, typed).ends_with("pass?\n\nYou close your ledger and go home.\n")
 }
 
 test "you can buy a layer and sell one, and each premium changes hands" with scenarios {
   printed =
-    transcript("--seed 3", "77 77 43 42\nA 500 800\nhorrocks\npass\n1\n" + "pass\n".repeat(3))
+    transcript(3, ["77 77 43 42", "A 500 800", "horrocks", "pass", "1"] + repeated(3, ["pass"]))
   expect printed.contains("You sign with Horrocks at £65 a shift.")
   expect printed.contains("Horrocks signs with you at £1 a shift.")
 
@@ -41,7 +59,7 @@ test "you can buy a layer and sell one, and each premium changes hands" with sce
 }
 
 test "you get three calls for quotes a day, even if you take none of them" with scenarios {
-  printed = transcript("--seed 3", "pass\n" + "A 0 50\npass\n".repeat(4) + "pass\n".repeat(9))
+  printed = transcript(3, ["pass"] + repeated(4, ["A 0 50", "pass"]) + repeated(9, ["pass"]))
   monday = printed.cut_text("=== Tuesday").0.lines()
   turns = monday.filter_map(line => line.strip_prefix("Your turn to buy cover, with "))
   expect turns.map(rest => rest.cut_text(" for quotes left").0) == ["3 calls", "2 calls", "1 call"]
@@ -49,7 +67,7 @@ test "you get three calls for quotes a day, even if you take none of them" with 
 }
 
 test "looking things up shows only your own inspections, and doesn't use up a turn" with scenarios {
-  printed = transcript("--seed 3", "help\ncontracts\nclerk\nA 500 800\nh\ncontracts\nmill\n")
+  printed = transcript(3, ["help", "contracts", "clerk", "A 500 800", "h", "contracts", "mill"])
   expect printed.contains("THE WEEK") and printed.contains("No cover is in force.")
   looked_up = try printed.cut_text("Cover in force:").1
   expect looked_up.contains("  A      You    £500-£800  Horrocks      £65\n")
@@ -57,7 +75,7 @@ test "looking things up shows only your own inspections, and doesn't use up a tu
 }
 
 test "the help tells of spare cash, lapses and losses beyond the worst" with scenarios {
-  help = transcript("--seed 1", "help\n").replace("\n  ", " ")
+  help = unwrapped_help()
   expect help.contains("spare cash is your cash plus your net premiums on all three shafts.")
   expect help.contains("Nobody may sign for a premium that's above their spare cash.")
   expect help.contains("Cover that its buyer can't pay for then lapses")
@@ -98,7 +116,7 @@ test "at the terminal, every insurer decides as it would from its own view alone
 
   expected.append(screens.reckoning(game.market))
   var found = 0
-  for line in transcript("--seed {seed}", "clerk\n".repeat(100)).lines() {
+  for line in transcript(seed, all_week(["clerk"])).lines() {
     if expected.get(found) == line { found += 1 }
   }
 
@@ -115,7 +133,7 @@ test "cover is kept if the premiums due in the same shift pay for it" with scena
   var on_friday = copy game.market
   expect on_friday.pay_premiums() == []
   expect on_friday.cash == [1608, 33, 0, 344]
-  expect not transcript("--seed 65", "clerk\n".repeat(100)).contains("lapses")
+  expect not transcript(65, all_week(["clerk"])).contains("lapses")
 }
 
 const babble = [
@@ -142,8 +160,8 @@ test "a game reaches its reckoning, with figures that add up, whatever is typed"
   set_time_limit(300s)
   seed = each(0..6)
   var luck = random.new(seed)
-  lines = List.filled_by(2000, _ => babble[luck.below(babble.size)])
-  printed = transcript("--seed {seed}", lines.join("\n"))
+  typed = List.filled_by(2000, _ => copy babble[luck.below(babble.size)])
+  printed = transcript(seed, typed)
   expect printed.contains("=== The reckoning ===")
   audit(printed)
 }
@@ -162,20 +180,20 @@ test "the figures add up in games with the rarer events" with scenarios {
     ("pass", 51, "Horrocks ruined, Murray ruined, Strutt ruined"),
     ("pass", 117, "not insured"),
   )
-  printed = transcript("--seed {seed}", "{answer}\n".repeat(100))
+  printed = transcript(seed, all_week(["{answer}"]))
   expect printed.contains(event)
   audit(printed)
 }
 
 test "an opponent keeps a risk if it can't pay for any of the quotes" with scenarios {
-  thursday = try transcript("--seed 107", "clerk\n".repeat(100)).cut_text("=== Thursday").1
+  thursday = try transcript(107, all_week(["clerk"])).cut_text("=== Thursday").1
   call = try thursday.cut_text("Strutt wants cover for £0-£150 of its bills from shaft B.\n").1
   expect call.lines()[3..5]
     == ["Quotes: You £94, Horrocks £148, Murray £102", "Strutt keeps the risk."]
 }
 
 test "a seller that you can't afford is refused, and you choose again on that call" with scenarios {
-  printed = transcript("--seed 684", "clerk\n".repeat(21) + "horrocks\nstrutt\n")
+  printed = transcript(684, repeated(21, ["clerk"]) + ["horrocks", "strutt"])
   thursday = try printed.cut_text("=== Thursday").1
   call = try thursday.cut_text("Quotes for £0-£300 of your bills from shaft A:\n").1
   expect call.lines().first_items(11).join("\n") == """
@@ -194,7 +212,7 @@ test "a seller that you can't afford is refused, and you choose again on that ca
 }
 
 test "a levy is paid before the shaft runs, and the reckoning counts it" with scenarios {
-  printed = transcript("--seed 1", "1 1 1 1\npass\n")
+  printed = transcript(1, ["1 1 1 1", "pass"])
   expect printed.contains("take up.\nYou keep £800 on shaft A, and pay a levy of £250.\n\nSNAP!")
   expect printed.contains("At rest: You £354 + unpaid £446 = £800\n")
   expect printed.contains("""
@@ -205,7 +223,7 @@ test "a levy is paid before the shaft runs, and the reckoning counts it" with sc
 }
 
 test "an opponent buys enough cover to be rid of its levy" with scenarios {
-  (monday, rest) = transcript("--seed 1", "clerk\n".repeat(100)).cut_text("=== Tuesday")
+  (monday, rest) = transcript(1, all_week(["clerk"])).cut_text("=== Tuesday")
   expect monday.contains("""
       A1  Strutt wins at £81  (You £85, Horrocks £111, Murray £151)
       A2  Strutt wins at £64  (You £66, Murray £80, Horrocks £85)
@@ -219,14 +237,14 @@ test "an opponent buys enough cover to be rid of its levy" with scenarios {
 }
 
 test "the levy command says when no frames are insured, and asks again" with scenarios {
-  printed = transcript("--seed 1", "levy\n")
+  printed = transcript(1, ["levy"])
   expect printed.contains("you can type help, mill, contracts, levy or quit.")
   expect printed.contains("or pass?\n\nNo frames are insured.\n> Your premiums")
 }
 
 test "the levy command works at every question, and uses no turn or call" with scenarios {
   set_time_limit(120s)
-  printed = transcript("--seed 2", "levy\nclerk\n".repeat(100))
+  printed = transcript(2, all_week(["levy", "clerk"]))
   audit(printed)
   for question in ["> Your premiums", "> A layer", "> A seller's name", "> Your premium a"] {
     expect printed.contains(question)
@@ -244,11 +262,11 @@ test "the levy command works at every question, and uses no turn or call" with s
     if not is_in_table { others.push(line) }
   }
 
-  expect others.join("\n") + "\n" == transcript("--seed 2", "clerk\n".repeat(100))
+  expect others.join("\n") + "\n" == transcript(2, all_week(["clerk"]))
 }
 
 test "your tables show the levy with and without a layer" with scenarios {
-  printed = transcript("--seed 1", "1 1 1 1\nA 300 550\nstrutt\nlevy\nA 0 50\npass\n")
+  printed = transcript(1, ["1 1 1 1", "A 300 550", "strutt", "levy", "A 0 50", "pass"])
   call = try printed.cut_text("Quotes for £300-£550 of your bills from shaft A:\n").1
   expect call.cut_text("\n\nQuotes for £0-£50").0 == """
       Seller    Its cash  Premium  Your average loss  Your worst  Your levy
@@ -274,27 +292,20 @@ test "your tables show the levy with and without a layer" with scenarios {
 
 test "each question for bids comes just after a reminder of the levy" with scenarios {
   reminder = "Each shift, the mill levies half of what you keep above £300 on a shaft.\n"
-  printed = transcript("--seed 1", "pass\n".repeat(100))
+  printed = transcript(1, all_week(["pass"]))
   questions = printed.count("> Your premiums")
   expect questions >= 3 and printed.count(reminder) == questions
   expect printed.count(reminder + "> Your premiums") == questions
 }
 
 test "the help explains the levy with an example, and names the command" with scenarios {
-  help = transcript("--seed 1", "help\n").replace("\n  ", " ")
+  help = unwrapped_help()
   expect help.contains(`your levy is £250. Buy "A 300 550", and you keep £550, so it's £125.`)
   expect help.contains("levy       what each insurer keeps")
 }
 
-// Returns the lines that follow each answer, up to the next question.
-fn replies(seed: Int, typed: [Str]) -> List<Text> {
-  printed = transcript("--seed {seed}", typed.join("\n") + "\n")
-  parts = printed.split_text(" or pass?\n").map(part => "{part}")
-  parts[1..].map(part => "{part.cut_text("\n> ").0}")
-}
-
 test "after an inspection, you're invited to bid again with new figures" with scenarios {
-  printed = transcript("--seed 1", "inspect A1\ncontracts\nclerk\n")
+  printed = transcript(1, ["inspect A1", "contracts", "clerk"])
   expect printed.contains("Your clerk puts a jam at 16% a shift.")
   expect printed.contains("""
     > Your premiums a shift (- skips a frame), clerk (bids 85 66 66 48) or pass?
@@ -325,7 +336,7 @@ test "you may inspect a shaft that hasn't started, and the opponents bid the sam
 }
 
 test "after an inspection, your turn is shown again with the same calls left" with scenarios {
-  printed = transcript("--seed 1", "1 1 1 1\ninspect A1\nA 300 550\nstrutt\npass\npass\n")
+  printed = transcript(1, ["1 1 1 1", "inspect A1", "A 300 550", "strutt", "pass", "pass"])
   expect printed.contains("""
       A                £4  £250          £203        £800
     > A layer (such as A 100 300), clerk (asks A 150 650) or pass?
@@ -349,7 +360,7 @@ test "after an inspection, your turn is shown again with the same calls left" wi
 }
 
 test "a clerk that has given up looks for a layer again after an inspection" with scenarios {
-  printed = transcript("--seed 1", "1 1 1 1\nA 300 550\npass\ninspect A1\n")
+  printed = transcript(1, ["1 1 1 1", "A 300 550", "pass", "inspect A1"])
   (before, after) = printed.cut_text("You pay £18 to inspect A1")
   expect before.ends_with("clerk (passes) or pass?\n")
   expect (try after).contains("with 2 calls for quotes left today.")
@@ -406,9 +417,8 @@ test "what you found is remembered, and the inspector comes again the next day" 
 }
 
 test "the opening lines name inspect, and the help gives its price and limits" with scenarios {
-  (opening, rest) = transcript("--seed 1", "help\n").cut_text("=== Monday")
-  expect opening.contains("inspect B3")
-  help = (try rest).replace("\n  ", " ")
+  expect transcript(1, []).cut_text("=== Monday").0.contains("inspect B3")
+  help = unwrapped_help()
   expect help.contains(`asked for bids or for a layer, type "inspect B3" to see any frame`)
   expect help.contains("once a day") and help.contains("It costs £18 of your cash at once")
 }
@@ -421,8 +431,8 @@ test "the figures add up if you inspect whenever you can" with scenarios {
     (390, "An inspection costs £18, and you have £17.\n> ", "=== The reckoning"),
   )
   labels = ["A", "B", "C"].flat_map(letter => [1, 2, 3, 4].map(number => "{letter}{number}"))
-  round = labels.map(label => "inspect {label}\n").join("") + "mill\ncontracts\nclerk\n"
-  printed = transcript("--seed {seed}", round.repeat(100))
+  round = labels.map(label => "inspect {label}") + ["mill", "contracts", "clerk"]
+  printed = transcript(seed, all_week(round))
   expect (try printed.cut_text(event).1).contains(sequel)
   audit(printed)
 }
@@ -431,18 +441,18 @@ test "the figures add up with inspections among whatever else is typed" with sce
   set_time_limit(300s)
   seed = each(0..4)
   var luck = random.new(seed)
-  lines = List.filled_by(2000, _ => {
+  typed = List.filled_by(2000, _ => {
     if luck.below(3) > 0 { return copy babble[luck.below(babble.size)] }
     "inspect {["a", "B", "c", "d"][luck.below(4)]}{luck.below(6)}"
   })
 
-  printed = transcript("--seed {seed}", lines.join("\n"))
+  printed = transcript(seed, typed)
   expect printed.contains("You pay £18")
   audit(printed)
 }
 
 test "selling cover isn't free just because your own seller has yet to be paid" with scenarios {
-  expect transcript("--seed 389", "clerk\n".repeat(12)).contains("""
+  expect transcript(389, repeated(12, ["clerk"])).contains("""
     Strutt wants cover for £100-£400 of its bills from shaft B.
     If you sell it, your average loss there goes from £106 to £177 a shift,
     and your worst from £333 to £600.
@@ -454,7 +464,7 @@ test "selling cover isn't free just because your own seller has yet to be paid" 
 
 test "a seller that pays more in premiums than it gets counts for less than its cash"
     with scenarios {
-  expect transcript("--seed 863", "clerk\n".repeat(6)).contains("""
+  expect transcript(863, repeated(6, ["clerk"])).contains("""
     Quotes for £0-£450 of your bills from shaft B:
       Seller    Its cash  Premium  Your average loss  Your worst  Your levy
       Horrocks      £600     £229                £91        £250         £0
@@ -465,7 +475,7 @@ test "a seller that pays more in premiums than it gets counts for less than its 
 }
 
 test "the clerk bids at least each frame's average loss, though you may bid less" with scenarios {
-  printed = transcript("--seed 46", "clerk\n".repeat(11) + "1 1 1 1\n")
+  printed = transcript(46, repeated(11, ["clerk"]) + ["1 1 1 1"])
   advice = printed.lines().filter_map(line => line.cut_text("clerk (bids ").1)
   expect advice[0] == "103 103 58 151) or pass?"
   expect advice[2] == "116 80 48 125) or pass?"
@@ -473,7 +483,7 @@ test "the clerk bids at least each frame's average loss, though you may bid less
 }
 
 test "the help warns that winning several frames can bring a levy" with scenarios {
-  help = transcript("--seed 1", "help\n").replace("\n  ", " ")
+  help = unwrapped_help()
   expect help.contains("Each bid supposes winning just that frame, so winning several can bring")
   expect help.contains("bring a levy that the bids don't pay for.")
 }
@@ -490,13 +500,13 @@ test "an opponent pays a layer's whole limit only if it also saves a levy" with 
     ),
     (814, 9, 600, "Murray wants cover for £100-£700", "Murray signs with you at £600 a shift."),
   )
-  printed = transcript("--seed {seed}", "pass\n".repeat(passes) + "{premium}\n")
+  printed = transcript(seed, repeated(passes, ["pass"]) + ["{premium}"])
   call = try printed.cut_text("{wanted} of its bills from shaft C.\n").1
   expect call.lines()[3..5] == ["Quotes: You £{premium}", deal]
 }
 
 test "the clerk passes over a quote that's a sure loss, but you may take it" with scenarios {
-  printed = transcript("--seed 1191", "clerk\n".repeat(25) + "murray\n")
+  printed = transcript(1191, repeated(25, ["clerk"]) + ["murray"])
   expect printed.contains("""
     Quotes for £300-£550 of your bills from shaft C:
       Seller    Its cash  Premium  Your average loss  Your worst  Your levy
@@ -509,7 +519,7 @@ test "the clerk passes over a quote that's a sure loss, but you may take it" wit
 
 test "you're warned of a lapse before each question for a layer or a premium" with scenarios {
   warning = "As things stand, your cover for £700-£800 of shaft A will lapse at the bell.\n"
-  printed = transcript("--seed 158", "clerk\n".repeat(18) + "contracts\n" + "clerk\n".repeat(100))
+  printed = transcript(158, repeated(18, ["clerk"]) + ["contracts"] + all_week(["clerk"]))
   (earlier, later) = printed.cut_text("=== Thursday")
   expect not earlier.contains("will lapse")
 
@@ -526,9 +536,14 @@ test "you're warned of a lapse before each question for a layer or a premium" wi
 }
 
 test "you're warned if the inspector's fee will make your cover lapse" with scenarios {
-  typed = "2 38 - -,inspect B4,A 0 350,strutt,A 400 450,horrocks,pass,309,231 - 46 106,1,B 0 250,"
-    + "clerk,inspect B3,B 0 450,clerk,pass,- 47 64 25,1,61,C 0 900,murray,inspect A3,"
-  printed = transcript("--seed 172", typed.replace(",", "\n"))
+  monday: List<Text> = [
+    "2 38 - -", "inspect B4", "A 0 350", "strutt", "A 400 450", "horrocks", "pass", "309",
+  ]
+  tuesday: List<Text> = [
+    "231 - 46 106", "1", "B 0 250", "clerk", "inspect B3", "B 0 450", "clerk", "pass",
+  ]
+  wednesday: List<Text> = ["- 47 64 25", "1", "61", "C 0 900", "murray", "inspect A3"]
+  printed = transcript(172, monday + tuesday + wednesday)
   (before, after) = printed.cut_text("You pay £18 to inspect A3")
   expect not (try before.cut_text("Quotes for £0-£900").1).contains("will lapse")
   expect (try after).contains("""
@@ -539,10 +554,10 @@ test "you're warned if the inspector's fee will make your cover lapse" with scen
 }
 
 // Buys cover from whoever will sell it, and sells it for £1, so that premiums soon outrun the cash.
-fn spendthrift_answer(edit luck: random.Rng) -> Text {
+fn spendthrift_answers(edit luck: random.Rng) -> List<Text> {
   from = 50 * luck.below(8)
   layer = "{["a", "b", "c"][luck.below(3)]} {from} {from + 50 * luck.between(1, 8)}"
-  "{layer}\n{["h", "m", "s"][luck.below(3)]}\n{["1", "pass", "contracts"][luck.below(3)]}\n"
+  [layer, ["h", "m", "s"][luck.below(3)], ["1", "pass", "contracts"][luck.below(3)]]
 }
 
 test "a player who buys too much cover is warned of just what would lapse" with scenarios {
@@ -550,8 +565,8 @@ test "a player who buys too much cover is warned of just what would lapse" with 
   var lapses = 0
   for seed in 0..10 {
     var luck = random.new(seed)
-    typed = List.filled_by(500, _ => spendthrift_answer(edit luck)).join("")
-    printed = transcript("--seed {seed}", typed)
+    typed = List.filled_by(500, _ => spendthrift_answers(edit luck)).flat_map(round => round)
+    printed = transcript(seed, typed)
     audit(printed)
     lapses += printed.count("You can't pay for")
   }
@@ -561,7 +576,7 @@ test "a player who buys too much cover is warned of just what would lapse" with 
 
 test "the help says that later deals can raise your worst loss, and what cash it counts"
     with scenarios {
-  help = transcript("--seed 1", "help\n").replace("\n  ", " ")
+  help = unwrapped_help()
   expect help.contains("Later deals, even between opponents, can raise it.")
   expect help.contains(
     "as its spare cash less its levies on all three shafts, or £0 if that's negative."
