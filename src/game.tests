@@ -1,22 +1,8 @@
 import ./answers { Mistake, frame_to_inspect }
 import ./fixtures { empty_market, insure, market_with_cash, ruin }
 import ./mill { Place }
+import ./mornings { trade }
 import ./story
-
-// Makes the morning's deals, with your seat played like the others.
-fn trade(edit game: Game) {
-  for shaft in game.running_shafts() {
-    frames = game.uninsured_frames(shaft)
-    _ = game.hold_tenders(frames.map(frame => (frame, game.view(you).bid(frame)?.premium)))
-  }
-
-  for seat in game.turn_order() {
-    request = game.view(seat).worst_risk() else continue
-    yours = if seat == you { none } else { game.view(you).quote(request)?.premium }
-    quotes = game.call_for_quotes(request, yours)
-    if game.view(seat).choose(request, quotes) is some(quote) { game.sign(request, quote) }
-  }
-}
 
 test "over whole weeks the books balance, while bills go round and insurers fail" {
   set_time_limit(300s)
@@ -24,7 +10,7 @@ test "over whole weeks the books balance, while bills go round and insurers fail
   for seed in 0..12 {
     var game = Game(seed), borne = 0
     while not game.is_over() {
-      trade(edit game)
+      _ = trade(edit game, :like_an_opponent)
       shift = game.work_shift()
       for run in shift.runs {
         borne += run.settled.borne.sum()
@@ -199,7 +185,7 @@ test "a week goes the same whichever frames you inspect, if your own answers sta
         _ = game.inspect(frame)
       }
 
-      trade_without_you(edit game)
+      _ = trade(edit game, :stay_out)
       _ = game.work_shift()
       markets.push(game.market)
     }
@@ -208,16 +194,4 @@ test "a week goes the same whichever frames you inspect, if your own answers sta
   })
 
   expect weeks[0] == weeks[1] and weeks[0].last()?.cash[you] == 600 - 6 * 18
-}
-
-fn trade_without_you(edit game: Game) {
-  for shaft in game.running_shafts() {
-    _ = game.hold_tenders(game.uninsured_frames(shaft).map(frame => (frame, none)))
-  }
-
-  for seat in game.turn_order().filter(seat => seat != you) {
-    request = game.view(seat).worst_risk() else continue
-    quotes = game.call_for_quotes(request, none)
-    if game.view(seat).choose(request, quotes) is some(quote) { game.sign(request, quote) }
-  }
 }

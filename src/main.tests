@@ -2,6 +2,7 @@
 import random
 import server/scenarios { run_command }
 import ./auditor { audit }
+import ./mornings { trade }
 
 // Types each answer on a line of its own, and returns all that the game printed.
 fn transcript(seed: Int, typed: [Text]) -> Text {
@@ -82,35 +83,12 @@ test "the help tells of spare cash, lapses and losses beyond the worst" with sce
   expect help.contains("larger if cover lapses, or if a seller runs out of cash on another shaft.")
 }
 
-// Trades with no conversation. Every seat decides from its own view, and yours as the clerk would.
-// Returns the lines that announce what was decided.
-fn trade_in_silence(edit game: Game) -> List<Text> {
-  var lines = List<Text>()
-  for shaft in game.running_shafts() {
-    bids = game.uninsured_frames(shaft).map(frame => (frame, game.view(you).bid(frame)?.premium))
-    if not bids.is_empty() { lines.append(screens.opened_bids(game.hold_tenders(bids))) }
-  }
-
-  for seat in game.turn_order() {
-    for _ in 0..if seat == you { 3 } else { 1 } {
-      request = game.view(seat).worst_risk() else break
-      yours = if seat == you { none } else { game.view(you).quote(request)?.premium }
-      quotes = game.call_for_quotes(request, yours)
-      chosen = game.view(seat).choose(request, quotes)
-      lines.push(screens.deal(request, chosen))
-      game.sign(request, chosen else break)
-    }
-  }
-
-  lines
-}
-
 test "at the terminal, every insurer decides as it would from its own view alone" with scenarios {
   set_time_limit(300s)
   seed = each(1..5)
   var game = Game(seed), expected = List<Text>()
   while not game.is_over() {
-    expected.append(trade_in_silence(edit game))
+    expected.append(trade(edit game, :follow_the_clerk))
     _ = game.work_shift()
   }
 
@@ -127,7 +105,7 @@ test "cover is kept if the premiums due in the same shift pay for it" with scena
   var game = Game(65)
   for day in 0..5 {
     if day > 0 { _ = game.work_shift() }
-    _ = trade_in_silence(edit game)
+    _ = trade(edit game, :follow_the_clerk)
   }
 
   var on_friday = copy game.market
