@@ -5,7 +5,7 @@ import ./auditor { audit }
 import ./mornings { trade }
 
 // Types each answer on a line of its own, and returns all that the game printed.
-fn transcript(seed: Int, typed: [Text]) -> Text {
+pub fn transcript(seed: Int, typed: [Text]) -> Text {
   input = typed.map(answer => "{answer}\n").join("")
   var printed = ""
   scenarios.run(main, autostart: false, () => {
@@ -18,20 +18,17 @@ fn transcript(seed: Int, typed: [Text]) -> Text {
 }
 
 // Returns the lines that follow each answer, up to the next question.
-fn replies(seed: Int, typed: [Text]) -> List<Text> {
+pub fn replies(seed: Int, typed: [Text]) -> List<Text> {
   parts = transcript(seed, typed).split_text(" or pass?\n").map(part => "{part}")
   parts[1..].map(part => "{part.cut_text("\n> ").0}")
 }
 
-fn repeated(count: Size, typed: [Text]) -> List<Text> {
+pub fn repeated(count: Size, typed: [Text]) -> List<Text> {
   List.filled(count, copy typed).flat_map(round => round)
 }
 
 // Repeats these answers often enough to finish any game.
-fn all_week(typed: [Text]) -> List<Text> { repeated(100, typed) }
-
-// What the help command prints, with the lines of each section joined into one.
-fn unwrapped_help() -> Text { replies(1, ["help"])[0].replace("\n  ", " ") }
+pub fn all_week(typed: [Text]) -> List<Text> { repeated(100, typed) }
 
 test "a player who always passes ends the week with the cash they began with" with scenarios {
   printed = transcript(1, all_week([each("pass", "")]))
@@ -75,14 +72,6 @@ test "looking things up shows only your own inspections, and doesn't use up a tu
   expect looked_up.count("  ?  ") == 9
 }
 
-test "the help tells of spare cash, lapses and losses beyond the worst" with scenarios {
-  help = unwrapped_help()
-  expect help.contains("spare cash is your cash plus your net premiums on all three shafts.")
-  expect help.contains("Nobody may sign for a premium that's above their spare cash.")
-  expect help.contains("Cover that its buyer can't pay for then lapses")
-  expect help.contains("larger if cover lapses, or if a seller runs out of cash on another shaft.")
-}
-
 test "at the terminal, every insurer decides as it would from its own view alone" with scenarios {
   set_time_limit(300s)
   seed = each(1..5)
@@ -99,19 +88,6 @@ test "at the terminal, every insurer decides as it would from its own view alone
   }
 
   expect expected[found..] == []
-}
-
-test "cover is kept if the premiums due in the same shift pay for it" with scenarios {
-  var game = Game(65)
-  for day in 0..5 {
-    if day > 0 { _ = game.work_shift() }
-    _ = trade(edit game, :follow_the_clerk)
-  }
-
-  var on_friday = copy game.market
-  expect on_friday.pay_premiums() == []
-  expect on_friday.cash == [1608, 33, 0, 344]
-  expect not transcript(65, all_week(["clerk"])).contains("lapses")
 }
 
 const babble = [
@@ -187,99 +163,6 @@ test "a seller that you can't afford is refused, and you choose again on that ca
 
     Your turn to buy cover, with 2 calls for quotes left today.
     """
-}
-
-test "a levy is paid before the shaft runs, and the reckoning counts it" with scenarios {
-  printed = transcript(1, ["1 1 1 1", "pass"])
-  expect printed.contains("take up.\nYou keep £800 on shaft A, and pay a levy of £250.\n\nSNAP!")
-  expect printed.contains("At rest: You £354 + unpaid £446 = £800\n")
-  expect printed.contains("""
-    The mill paid £4 in premiums and lost £800.
-    Insurers bore £354 of that, and £446 went unpaid.
-    The mill took £250 in levies.
-    """)
-}
-
-test "an opponent buys enough cover to be rid of its levy" with scenarios {
-  (monday, rest) = transcript(1, all_week(["clerk"])).cut_text("=== Tuesday")
-  expect monday.contains("""
-      A1  Strutt wins at £81  (You £85, Horrocks £111, Murray £151)
-      A2  Strutt wins at £64  (You £66, Murray £80, Horrocks £85)
-      A3  Strutt wins at £63  (You £66, Murray £80, Horrocks £85)
-      A4  Strutt wins at £46  (You £48, Murray £58, Horrocks £90)
-    """)
-  expect monday.contains("Strutt wants cover for £100-£600 of its bills from shaft A.")
-  expect monday.contains("Strutt signs with you at £179 a shift.")
-  expect not monday.contains(" on shaft A, and pay")
-  expect (try rest).lines()[1] == "Cash: You £279, Horrocks £600, Murray £600, Strutt £375"
-}
-
-test "the levy command says when no frames are insured, and asks again" with scenarios {
-  printed = transcript(1, ["levy"])
-  expect printed.contains("you can type help, mill, contracts, levy or quit.")
-  expect printed.contains("or pass?\n\nNo frames are insured.\n> Your premiums")
-}
-
-test "the levy command works at every question, and uses no turn or call" with scenarios {
-  set_time_limit(120s)
-  printed = transcript(2, all_week(["levy", "clerk"]))
-  audit(printed)
-  for question in ["> Your premiums", "> A layer", "> A seller's name", "> Your premium a"] {
-    expect printed.contains(question)
-  }
-
-  // It adds a paragraph and repeats the question, and the game is otherwise the same.
-  var others = List<Text>(), is_in_table = false
-  for line in printed.lines() {
-    if line is "Levies, as things stand:" | "No frames are insured." {
-      others.truncate(others.size - 2)
-      is_in_table = true
-    }
-
-    if line.starts_with("> ") { is_in_table = false }
-    if not is_in_table { others.push(line) }
-  }
-
-  expect others.join("\n") + "\n" == transcript(2, all_week(["clerk"]))
-}
-
-test "your tables show the levy with and without a layer" with scenarios {
-  printed = transcript(1, ["1 1 1 1", "A 300 550", "strutt", "levy", "A 0 50", "pass"])
-  call = try printed.cut_text("Quotes for £300-£550 of your bills from shaft A:\n").1
-  expect call.cut_text("\n\nQuotes for £0-£50").0 == """
-      Seller    Its cash  Premium  Your average loss  Your worst  Your levy
-      Horrocks      £600      £94               £156        £550       £125
-      Murray        £600      £91               £156        £550       £125
-      Strutt        £600      £60               £156        £550       £125
-      (nobody)                                  £203        £800       £250
-    > A seller's name, clerk (takes Strutt) or pass?
-    You sign with Strutt at £60 a shift.
-
-    Your turn to buy cover, with 2 calls for quotes left today.
-      Shaft  Net premiums  Levy  Average loss  Worst loss  Your cover
-      A              -£56  £125          £156        £550  £300-£550
-    > A layer (such as A 100 300), clerk (asks A 550 800) or pass?
-
-    Levies, as things stand:
-      Shaft  Insurer  Frames  Keeps  Levy
-      A      You        £800   £550  £125
-    > A layer (such as A 100 300), clerk (asks A 550 800) or pass?
-    """
-  expect call.contains("Your turn to buy cover, with 1 call for quotes left today.")
-}
-
-test "each question for bids comes just after a reminder of the levy" with scenarios {
-  reminder = "Each shift, the mill levies half of what you keep above £300 on a shaft.\n"
-  printed = transcript(1, all_week(["pass"]))
-  questions = printed.count("> Your premiums")
-  expect questions >= 3 and printed.count(reminder) == questions
-  expect printed.count(reminder + "> Your premiums") == questions
-}
-
-test "the help explains the levy with an example, and names the command" with scenarios {
-  help = unwrapped_help()
-  expect help.contains(`your levy is £250. Buy "A 300 550", and you keep £550, so it's £125.`)
-  expect help.contains("levy       what each insurer keeps")
 }
 
 test "after an inspection, you're invited to bid again with new figures" with scenarios {
@@ -394,13 +277,6 @@ test "what you found is remembered, and the inspector comes again the next day" 
   expect said[7].ends_with("Cash: You £564, Horrocks £683, Murray £694, Strutt £714")
 }
 
-test "the opening lines name inspect, and the help gives its price and limits" with scenarios {
-  expect transcript(1, []).cut_text("=== Monday").0.contains("inspect B3")
-  help = unwrapped_help()
-  expect help.contains(`asked for bids or for a layer, type "inspect B3" to see any frame`)
-  expect help.contains("once a day") and help.contains("It costs £18 of your cash at once")
-}
-
 // If a change to the opponents moves one of these events, find another seed that has it.
 test "the figures add up if you inspect whenever you can" with scenarios {
   set_time_limit(300s)
@@ -460,12 +336,6 @@ test "the clerk bids at least each frame's average loss, though you may bid less
   expect printed.count("You win at £1 ") == 4
 }
 
-test "the help warns that winning several frames can bring a levy" with scenarios {
-  help = unwrapped_help()
-  expect help.contains("Each bid supposes winning just that frame, so winning several can bring")
-  expect help.contains("bring a levy that the bids don't pay for.")
-}
-
 test "an opponent pays a layer's whole limit only if it also saves a levy" with scenarios {
   (seed, passes, premium, wanted, deal) = each(
     (931, 21, 450, "Horrocks wants cover for £200-£650", "Horrocks keeps the risk."),
@@ -493,70 +363,4 @@ test "the clerk passes over a quote that's a sure loss, but you may take it" wit
     > A seller's name, clerk (passes) or pass?
     You sign with Murray at £221 a shift.
     """)
-}
-
-test "you're warned of a lapse before each question for a layer or a premium" with scenarios {
-  warning = "As things stand, your cover for £700-£800 of shaft A will lapse at the bell.\n"
-  printed = transcript(158, repeated(18, ["clerk"]) + ["contracts"] + all_week(["clerk"]))
-  (earlier, later) = printed.cut_text("=== Thursday")
-  expect not earlier.contains("will lapse")
-
-  thursday = (try later).cut_text("=== Friday").0
-  expect thursday.contains("Cash: You £9,")
-  expect thursday.contains("and your worst from £0 to £50.\n{warning}> Your premium a shift")
-
-  // The question is repeated after the list of contracts, but the warning isn't.
-  parts = thursday.split_text(warning).map(part => "{part}")
-  expect parts[1].contains("Cover in force:") and parts[1].count("> Your premium a shift") == 2
-  expect parts[1..].map(part => part.cut_text(" a shift").0.cut_text(" (").0)
-    == ["> Your premium", "> A layer", "> Your premium", "> Your premium"]
-  expect parts[4].contains("You can't pay for £700-£800 of shaft A, so that cover lapses.")
-}
-
-test "you're warned if the inspector's fee will make your cover lapse" with scenarios {
-  monday: List<Text> = [
-    "2 38 - -", "inspect B4", "A 0 350", "strutt", "A 400 450", "horrocks", "pass", "309",
-  ]
-  tuesday: List<Text> = [
-    "231 - 46 106", "1", "B 0 250", "clerk", "inspect B3", "B 0 450", "clerk", "pass",
-  ]
-  wednesday: List<Text> = ["- 47 64 25", "1", "61", "C 0 900", "murray", "inspect A3"]
-  printed = transcript(172, monday + tuesday + wednesday)
-  (before, after) = printed.cut_text("You pay £18 to inspect A3")
-  expect not (try before.cut_text("Quotes for £0-£900").1).contains("will lapse")
-  expect (try after).contains("""
-    £0-£900
-    As things stand, your cover for £0-£900 of shaft C will lapse at the bell.
-    > A layer
-    """)
-}
-
-// Buys cover from whoever will sell it, and sells it for £1, so that premiums soon outrun the cash.
-fn spendthrift_answers(edit luck: random.Rng) -> List<Text> {
-  from = 50 * luck.below(8)
-  layer = "{["a", "b", "c"][luck.below(3)]} {from} {from + 50 * luck.between(1, 8)}"
-  [layer, ["h", "m", "s"][luck.below(3)], ["1", "pass", "contracts"][luck.below(3)]]
-}
-
-test "a player who buys too much cover is warned of just what would lapse" with scenarios {
-  set_time_limit(300s)
-  var lapses = 0
-  for seed in 0..10 {
-    var luck = random.new(seed)
-    typed = List.filled_by(500, _ => spendthrift_answers(edit luck)).flat_map(round => round)
-    printed = transcript(seed, typed)
-    audit(printed)
-    lapses += printed.count("You can't pay for")
-  }
-
-  expect lapses >= 8
-}
-
-test "the help says that later deals can raise your worst loss, and what cash it counts"
-    with scenarios {
-  help = unwrapped_help()
-  expect help.contains("Later deals, even between opponents, can raise it.")
-  expect help.contains(
-    "as its spare cash less its levies on all three shafts, or £0 if that's negative."
-  )
 }
