@@ -74,3 +74,9 @@ test "an opponent pays a layer's whole limit only if it also saves a levy" with 
   call = try printed.cut_text("{wanted} of its bills from shaft C.\n").1
   expect call.lines()[3..5] == ["Quotes: You £{premium}", deal]
 }
+
+test "the clerk doesn't advise a layer that you've already asked for yourself" with scenarios {
+  (asked, advised): (Text, Text) = each(("A 0 50", "A 0 600"), ("A 0 600", "A 50 650"))
+  printed = transcript(1, ["1 1 1 1", asked, "pass", "inspect A1"])
+  expect (try printed.cut_text("You pay £18").1).contains("clerk (asks {advised}) or pass?")
+}

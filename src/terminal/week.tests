@@ -9,6 +9,17 @@ test "a player who always passes ends the week with the cash they began with" wi
   expect (try printed.cut_text("=== The reckoning ===").1).contains("Cash: You £600,")
 }
 
+test "if you're ruined, the reckoning follows at once" with scenarios {
+  printed = transcript(1, ["1 1 1 1", "pass"])
+  expect not printed.contains("Tuesday")
+  expect printed.contains("""
+    You are RUINED. The bailiffs take the desk, the ledger and the clerk's stool.
+
+    === The reckoning ===
+    """)
+  expect printed.ends_with("\nHorrocks, Murray and Strutt share the win.\n")
+}
+
 // If a change to the opponents moves one of these events, find another seed that has it.
 test "the figures add up in games with the rarer events" with scenarios {
   set_time_limit(300s)
