@@ -1,7 +1,4 @@
-import ./fixtures { empty_market, market_with_spare }
-
-const a1 = Frame { shaft: :a, place: 0 }
-const a2 = Frame { shaft: :a, place: 1 }
+import ./fixtures { a1, a2, empty_market, market_with_spare, on_shaft_a }
 
 test "a bid is a dash, or from a pound up to the frame's value" {
   expect bids(words_of(" £100\t- "), empty_market(), [a1, a2]) == [(a1, 100), (a2, none)]
@@ -52,7 +49,7 @@ test "you may sign for all your spare cash, and no more" {
 }
 
 test "a price for cover is from a pound up to the layer's limit" {
-  wanted = Request { buyer: 1, shaft: :a, layer: Layer { from: 100, to: 300 } }
+  wanted = on_shaft_a(1, 100, 300)
   expect (price(["1"], wanted), price(["£200"], wanted)) == (1, 200)
   expect price(words_of(each("0", "201", "-", "1 0")), wanted) fails Mistake { .. }
 }

@@ -1,10 +1,20 @@
-// Contracts, markets and outcomes for the tests.
+// Frames, contracts, markets and outcomes for the tests.
 import random
 import ./book { Book, Quote }
 import ./cover { Contract, Cover, Layer }
 import ./insurers { Amounts, Pounds, Seat, seat_count, you }
-import ./market { Market, layer_step, starting_cash }
+import ./market { Market, Request, layer_step, starting_cash }
 import ./mill { Frame, Outcome, Shaft, frames_per_shaft }
+
+pub const a1 = Frame { shaft: :a, place: 0 }
+pub const a2 = Frame { shaft: :a, place: 1 }
+pub const a3 = Frame { shaft: :a, place: 2 }
+pub const b1 = Frame { shaft: :b, place: 0 }
+pub const b2 = Frame { shaft: :b, place: 1 }
+
+pub fn on_shaft_a(buyer: Seat, from: Pounds, to: Pounds) -> Request {
+  Request { buyer, shaft: :a, layer: Layer { from, to } }
+}
 
 // Each deal is a buyer, a seller, and the two amounts of a layer.
 pub fn cover_of(deals: [(Seat, Seat, Pounds, Pounds)]) -> Cover {
@@ -55,10 +65,11 @@ pub fn market_with_spare(buyer: Seat, spare_cash: Int) -> Market {
   Market(books)
 }
 
-// Gives the frames of a shaft to these insurers, at 10 a shift each.
-pub fn insure(edit market: Market, shaft: Shaft, insurers: [Seat]) {
-  for place, seat in insurers {
-    _ = market.award(Frame { shaft, place }, [Quote { seat, premium: 10 }])
+// Gives the frames of a shaft to these insurers, in order. A none leaves that frame as it is.
+pub fn insure(edit market: Market, shaft: Shaft, insurers: [Seat?], premium: Pounds = 10) {
+  for place, insurer in insurers {
+    seat = insurer else continue
+    expect market.award(Frame { shaft, place }, [Quote { seat, premium }]) is not none
   }
 }
 

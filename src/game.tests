@@ -1,5 +1,5 @@
 import ./answers { Mistake, frame_to_inspect }
-import ./fixtures { empty_market, insure, market_with_cash, ruin }
+import ./fixtures { a1, a2, a3, empty_market, insure, market_with_cash, on_shaft_a, ruin }
 import ./mill { Place }
 import ./mornings { trade }
 import ./story
@@ -32,8 +32,7 @@ test "over whole weeks the books balance, while bills go round and insurers fail
 }
 
 test "opponents' prices don't depend on your sealed one, or on what they haven't inspected" {
-  frame = Frame { shaft: :a, place: 0 }
-  request = Request { buyer: 2, shaft: :a, layer: cover.Layer { from: 0, to: 100 } }
+  request = on_shaft_a(2, 0, 100)
   game = Game(1)
   var seen = Set<List<Pounds>>(), alike_count = 0
   for seed in 0..20_000 {
@@ -42,7 +41,7 @@ test "opponents' prices don't depend on your sealed one, or on what they haven't
     alike_count += 1
     yours = Pounds(1 + seed % 100)
     quotes = alike.call_for_quotes(request, yours)
-    prices = quotes + alike.hold_tenders([(frame, yours)])[0].bids
+    prices = quotes + alike.hold_tenders([(a1, yours)])[0].bids
     seen.add(prices.filter(price => price.seat == 1).map(price => price.premium))
   }
 
@@ -88,11 +87,10 @@ test "the game ends after six shifts, or when you're ruined or all your opponent
 }
 
 test "a tied bid goes to whoever is earlier in the day's turn" {
-  frame = Frame { shaft: :a, place: 0 }
   (day, wins_tie): (Size, Bool) = each((0, true), (1, false))
   var game = Game { ..Game(1), day }
-  lowest = try seats[1..].filter_map(seat => game.view(seat).bid(frame)?.premium).min()
-  expect (game.hold_tenders([(frame, lowest)])[0].winner?.seat == you) == wins_tie
+  lowest = try seats[1..].filter_map(seat => game.view(seat).bid(a1)?.premium).min()
+  expect (game.hold_tenders([(a1, lowest)])[0].winner?.seat == you) == wins_tie
 }
 
 test "everyone starts with £600, and frames are worth £100 to £300 in steps of £50" {
@@ -114,7 +112,7 @@ test "whoever is short of its levies pays all that it has, and the rest is forgi
   // You're down to £100, and these bring that up to £140.
   insure(edit market, :a, [you, 1, 2, you])
   insure(edit market, :b, [1, 2, you, you])
-  _ = market.award(Frame { shaft: :c, place: 3 }, [Quote { seat: you, premium: 0 }])
+  insure(edit market, :c, [none, none, none, you], premium: 0)
 
   var game = Game { ..Game(4), market, day: 2 }
   expect story.of_shift(game.work_shift())[1..].filter(line => line != "") == [
@@ -132,10 +130,6 @@ test "whoever is short of its levies pays all that it has, and the rest is forgi
   expect game.work_shift().levies.map(levy => (levy.due, levy.paid))
     == [(100, 40), (200, 0), (50, 0)]
 }
-
-const a1 = Frame { shaft: :a, place: 0 }
-const a2 = Frame { shaft: :a, place: 1 }
-const a3 = Frame { shaft: :a, place: 2 }
 
 test "you may inspect one new frame a day, and unused days don't add up" {
   var game = Game(3)

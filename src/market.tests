@@ -1,12 +1,9 @@
-import ./fixtures { Small, amounts, empty_market, first_jams, first_snaps, insure, ruin }
+import ./fixtures {
+  Small, a1, amounts, empty_market, first_jams, first_snaps, insure, on_shaft_a, ruin,
+}
 import ./game { Shift }
-import ./mill { Place }
 import ./screens
 import ./story
-
-fn on_shaft_a(buyer: Seat, from: Pounds, to: Pounds) -> Request {
-  Request { buyer, shaft: :a, layer: Layer { from, to } }
-}
 
 // A buyer owes a seller a premium each shift, for cover on a shaft.
 type Debt = (Seat, Seat, Pounds, Shaft)
@@ -30,15 +27,14 @@ fn ring_bell(edit market: Market) -> List<Text> {
 
 test "the first of the lowest bids wins, unless it's above the frame's value" {
   var market = empty_market()
-  frame = Frame { shaft: :a, place: 0 }
-  expect market.award(frame, []) is none
-  expect market.award(frame, [Quote { seat: 1, premium: 101 }]) is none
+  expect market.award(a1, []) is none
+  expect market.award(a1, [Quote { seat: 1, premium: 101 }]) is none
   bids = [
     Quote { seat: 2, premium: 31 },
     Quote { seat: 3, premium: 30 },
     Quote { seat: 0, premium: 30 },
   ]
-  expect market.award(frame, bids) == bids[1]
+  expect market.award(a1, bids) == bids[1]
 }
 
 test "a layer has to be in steps, within the shaft's value and not yet covered" {
@@ -163,7 +159,7 @@ test "each lapse is the first premium that a purse can't meet, and the rest are 
 
   var market = market_of(amounts(cash), debts), own_money = amounts(cash)
   for at, (seat, premium) in policies {
-    _ = market.award(Frame { shaft: Shaft.all[at], place: 0 }, [Quote { seat, premium }])
+    insure(edit market, Shaft.all[at], [seat], premium)
     own_money[seat] += premium
   }
 
@@ -202,18 +198,11 @@ test "a ruined insurer doesn't share the win with one that has no cash left" {
   expect market.cash == [0, 0, 0, 0] and market.leaders() == [2]
 }
 
-// Gives an insurer some of a shaft's frames, at £10 a shift each. Their values are £100 to £400.
-fn insure_places(edit market: Market, seat: Seat, shaft: Shaft, places: [Place]) {
-  for place in places {
-    _ = market.award(Frame { shaft, place }, [Quote { seat, premium: 10 }])
-  }
-}
-
 test "what you keep depends only on your own frames and the layers that you bought there" {
   (layers, kept, due): (List<(Pounds, Pounds)>, Pounds, Pounds) =
     each(([(0, 500)], 300, 0), ([(0, 450)], 350, 25), ([(0, 100), (700, 1000)], 600, 150))
   var market = market_of([600, each(600, 0), 600, 600], [])
-  insure_places(edit market, 0, :a, [0, 2, 3])
+  insure(edit market, :a, [0, none, 0, 0])
   quote = Quote { seat: 1, premium: 5 }
   for (from, to) in layers { market.sign(on_shaft_a(0, from, to), quote) }
   if each(false, true) {
@@ -243,10 +232,7 @@ test "levies are paid shaft by shaft, and on each in the order of the seats" {
 
 test "cover that has just lapsed doesn't lower a levy" {
   var market = market_of([600, 600, 0, 600], [])
-  for place in [Place(1), 3] {
-    _ = market.award(Frame { shaft: :a, place }, [Quote { seat: 2, premium: 20 }])
-  }
-
+  insure(edit market, :a, [none, 2, none, 2], premium: 20)
   layer = Layer { from: 300, to: 600 }
   market.books[0].cover.add(Contract { buyer: 2, seller: 3, layer, premium: 50 })
   expect (market.book(:a).kept(2), market.book(:a).levy(2)) == (300, 0)
@@ -259,7 +245,7 @@ test "cover that has just lapsed doesn't lower a levy" {
 
 test "a levy never takes the money for that shift's cover" {
   var market = market_of([30, 600, 600, 600], [])
-  insure_places(edit market, 0, :a, [0, 2, 3])
+  insure(edit market, :a, [0, none, 0, 0])
   expect market.spare_cash(0) == 60
   market.sign(on_shaft_a(0, 300, 550), Quote { seat: 1, premium: 60 })
   expect ring_bell(edit market) == ["You keep £550 on shaft A, and pay £0 of a £125 levy."]

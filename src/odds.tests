@@ -1,6 +1,4 @@
-import ./fixtures { first_snaps, quiet }
-
-const a1 = Frame { shaft: :a, place: 0 }
+import ./fixtures { a1, a2, first_snaps, quiet }
 
 fn new_book() -> Book { Book([100, 200, 300, 400]) }
 
@@ -11,7 +9,7 @@ test "a frame's record moves the estimate, unless the frame has been inspected" 
 
   // (0.5 * 0.04² + 0.3 * 0.15² + 0.2 * 0.4²) / 0.145
   expect snap_chance(book, a1, []).to_fixed(4) == "0.2728"
-  expect snap_chance(book, Frame { ..a1, place: 1 }, []).to_fixed(4) == "0.1233"
+  expect snap_chance(book, a2, []).to_fixed(4) == "0.1233"
   expect snap_chance(book, a1, [Inspection { frame: a1, condition: :sound }]) == 0.04
   book.record(quiet)
   expect snap_chance(book, a1, []).to_fixed(4) == "0.2438"

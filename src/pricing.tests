@@ -1,14 +1,12 @@
 import random
 import ./cover { Contract }
 import ./fixtures {
-  all_breakdowns, drawn_layer, drawn_market, empty_market, first_jams, first_snaps, insure,
-  market_with_spare,
+  a2, all_breakdowns, b1, b2, drawn_layer, drawn_market, empty_market, first_jams, first_snaps,
+  insure, market_with_spare,
 }
 import ./insurers { seats }
 import ./mill { Condition, Outcome }
 
-const b1 = Frame { shaft: :b, place: 0 }
-const b2 = Frame { shaft: :b, place: 1 }
 const request = Request { buyer: 1, shaft: :b, layer: Layer { from: 0, to: 300 } }
 
 fn view_of(market: Market, seat: Seat, frame: Frame, condition: Condition) -> View {
@@ -92,14 +90,13 @@ fn View.cost_without_levy(self, shaft: Shaft, changed: Book) -> F64 {
 
 test "a bid counts the levy that the frame would add, before the markup" {
   // A2 is worth £200, and A3 £300.
-  (a2, a3) = (Frame { shaft: :a, place: 1 }, Frame { shaft: :a, place: 2 })
   (has_a3, condition, levy, does_bid): (Bool, Condition, F64, Bool) =
     each((false, :sound, 0.0, true), (true, :sound, 100.0, true), (true, :rickety, 100.0, false))
   var market = empty_market()
-  if has_a3 { _ = market.award(a3, [Quote { seat: 3, premium: 10 }]) }
+  if has_a3 { insure(edit market, :a, [none, none, 3]) }
   view = view_of(market, 3, a2, condition)
 
-  _ = market.award(a2, [Quote { seat: 3, premium: 10 }])
+  insure(edit market, :a, [none, 3])
   cost = view.cost_without_levy(:a, market.book(:a))
   wanted = try (1.1 * (cost + levy)).ceil().to_int()
   expect 1.1 * cost <= 200.0 and (wanted <= 200) == does_bid
@@ -132,7 +129,7 @@ test "a seller counts as having its spare cash less its levies on every shaft, o
 
   var market = Market(books)
   insure(edit market, :a, [1, 2, 2])
-  _ = market.award(Frame { shaft: :c, place: 3 }, [Quote { seat: 2, premium: 10 }])
+  insure(edit market, :c, [none, none, none, 2])
   expect market.spare_cash(2) == spare_cash
   expect Shaft.all.map(shaft => market.book(shaft).levy(2)) == [100, 0, 50]
 

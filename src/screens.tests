@@ -1,12 +1,8 @@
 // The chances and averages in these tables were worked out separately, from the rules in help.txt.
-import ./cover { Layer }
-import ./fixtures { empty_market, first_jams, first_snaps, insure, quiet, ruin }
-import ./insurers { Pounds, Seat }
-import ./mill { Inspection }
-
-fn on_shaft_a(buyer: Seat, from: Pounds, to: Pounds) -> Request {
-  Request { buyer, shaft: :a, layer: Layer { from, to } }
+import ./fixtures {
+  a1, b1, b2, empty_market, first_jams, first_snaps, insure, on_shaft_a, quiet, ruin,
 }
+import ./mill { Inspection }
 
 // You insure A1 and A2, and have bought one layer and sold another. Strutt is down to £100, and
 // the bell will bring it £10.
@@ -22,7 +18,7 @@ fn busy_market() -> Market {
 }
 
 fn your_view() -> View {
-  seen = Inspection { frame: Frame { shaft: :a, place: 0 }, condition: :rickety }
+  seen = Inspection { frame: a1, condition: :rickety }
   View(busy_market(), you, [seen])
 }
 
@@ -93,8 +89,8 @@ test "every bid and quote is opened, and so is the lack of any" {
   (low, middle, high) =
     (Quote { seat: 2, premium: 7 }, Quote { seat: 3, premium: 8 }, Quote { seat: you, premium: 9 })
   expect opened_bids([
-    Tender { frame: Frame { shaft: :b, place: 0 }, bids: [high, low, middle], winner: low },
-    Tender { frame: Frame { shaft: :b, place: 1 }, bids: [high], winner: high },
+    Tender { frame: b1, bids: [high, low, middle], winner: low },
+    Tender { frame: b2, bids: [high], winner: high },
     Tender { frame: Frame { shaft: :b, place: 3 }, bids: [] },
   ]).join("\n") == """
     The bids are opened.
