@@ -2,7 +2,7 @@
 import random
 import ./book { Book, Quote }
 import ./cover { Contract, Cover, Layer }
-import ./insurers { Amounts, Pounds, Seat, seat_count, you }
+import ./insurers { Amounts, Pounds, Seat, seat_count }
 import ./market { Market, Request, layer_step, starting_cash }
 import ./mill { Frame, Outcome, Shaft, frames_per_shaft }
 
@@ -84,20 +84,9 @@ pub fn ruin(edit market: Market, seat: Seat) {
   market.wind_up(seat)
 }
 
-// A snap on shaft C has left you with this much cash, and you'll get this for that frame each
-// shift.
-pub fn market_with_cash(cash: Pounds, premium: Pounds) -> Market {
-  var books = empty_market().books
-  books[Int(Shaft.c)] = Book([starting_cash - cash, 200, 300, 400])
-
-  var market = Market(books)
-  _ = market.award(Frame { shaft: :c, place: 0 }, [Quote { seat: you, premium }])
-  _ = market.pay_for(:c, first_snaps)
-  market
-}
-
 // Frames and cover are dealt out by chance, at any premium that the rules allow. Up to two shifts
-// have run since and ruined nobody, so there are often circles, levies and nearly empty purses.
+// have run since and ruined nobody, so there are often circles, levies and insurers with little
+// cash.
 pub fn drawn_market(edit luck: random.Rng) -> Market {
   var books = empty_market().books
   for edit book in books {

@@ -1,5 +1,6 @@
 import ./answers { Mistake, frame_to_inspect }
-import ./fixtures { a1, a2, a3, empty_market, insure, market_with_cash, on_shaft_a, ruin }
+import ./fixtures { a1, a2, a3, empty_market, insure, on_shaft_a, ruin }
+import ./market { set_cash }
 import ./mill { Place }
 import ./mornings { trade }
 import ./story
@@ -106,10 +107,9 @@ test "everyone starts with £600, and frames are worth £100 to £300 in steps o
 
 test "whoever is short of its levies pays all that it has, and the rest is forgiven" {
   var market = empty_market()
-  insure(edit market, :a, [you])
-  for _ in 0..5 { _ = market.pay_for(:a, fixtures.first_snaps) }
+  set_cash(edit market, you, 100)
 
-  // You're down to £100, and these bring that up to £140.
+  // These bring that up to £140.
   insure(edit market, :a, [you, 1, 2, you])
   insure(edit market, :b, [1, 2, you, you])
   insure(edit market, :c, [none, none, none, you], premium: 0)
@@ -145,7 +145,10 @@ test "you may inspect one new frame a day, and unused days don't add up" {
 }
 
 test "an inspection needs £18 of cash, however much you have to spare" {
-  game = Game { ..Game(1), market: market_with_cash(17, 183) }
+  var market = empty_market()
+  set_cash(edit market, you, 17)
+  insure(edit market, :c, [none, none, none, you], premium: 183)
+  game = Game { ..Game(1), market }
   expect (game.market.cash[you], game.market.spare_cash(you)) == (17, 200)
   expect frame_to_inspect(["a1"], game) fails Mistake {
     message: "An inspection costs £18, and you have £17.",
@@ -155,7 +158,9 @@ test "an inspection needs £18 of cash, however much you have to spare" {
 }
 
 test "an inspection may take your last pound, with nothing to spare, and doesn't ruin you" {
-  var market = market_with_cash(18, 1)
+  var market = empty_market()
+  set_cash(edit market, you, 18)
+  insure(edit market, :c, [none, none, none, you], premium: 1)
   layer = cover.Layer { from: 0, to: 50 }
   market.sign(Request { buyer: you, shaft: :b, layer }, Quote { seat: 1, premium: 19 })
   expect (market.cash[you], market.spare_cash(you)) == (18, 0)

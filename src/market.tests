@@ -5,18 +5,29 @@ import ./game { Shift }
 import ./screens
 import ./story
 
+// Every test that needs an insurer to have certain cash gets it from here. The difference counts as
+// a loss that it bore, so the books still balance. This can't be in fixtures.tests, since only the
+// market's own tests may write its fields.
+pub fn set_cash(edit market: Market, seat: Seat, amount: Pounds) {
+  var cash = copy market.cash
+  cash[seat] = amount
+  market = Market { ..market, cash, mill_losses: market.mill_losses + market.cash[seat] - amount }
+}
+
 // A buyer owes a seller a premium each shift, for cover on a shaft.
 type Debt = (Seat, Seat, Pounds, Shaft)
 
 // Nobody insures a frame. Each contract is for the next layer up, starting with £0-£50.
-fn market_of(cash: Amounts, debts: [Debt]) -> Market {
+fn market_with_debts(cash: Amounts, debts: [Debt]) -> Market {
   var books = empty_market().books
   for at, (buyer, seller, premium, shaft) in debts {
     layer = Layer { from: at * layer_step, to: (at + 1) * layer_step }
     books[Int(shaft)].cover.add(Contract { buyer, seller, layer, premium })
   }
 
-  Market { books, cash, mill_losses: seat_count * starting_cash - cash.sum() }
+  var market = Market(books)
+  for seat in seats { set_cash(edit market, seat, cash[seat]) }
+  market
 }
 
 // Pays a shift's premiums and levies, and returns what's told of them.
@@ -98,26 +109,26 @@ test "cover on one shaft pays nothing for another" {
 }
 
 test "the mill's premiums come first, and a buyer may spend its last pound on cover" {
-  var market = market_of([600; 4], [(0, 1, 610, :a), (0, 2, 1, :a), (3, 2, 7, :a)])
+  var market = market_with_debts([600; 4], [(0, 1, 610, :a), (0, 2, 1, :a), (3, 2, 7, :a)])
   insure(edit market, :c, [0])
   expect market.pay_premiums().map(((shaft, contract)) => (shaft, contract.premium)) == [(:a, 1)]
   expect market.cash == [0, 1210, 607, 593]
 }
 
 test "two insurers with no cash keep cover whose premiums cancel out" {
-  var market = market_of([0, 600, 0, 600], [(0, 2, 30, :a), (2, 0, 30, :b)])
+  var market = market_with_debts([0, 600, 0, 600], [(0, 2, 30, :a), (2, 0, 30, :b)])
   expect market.pay_premiums() == []
   expect market.cash == [0, 600, 0, 600]
 }
 
 test "a premium from a later shaft pays for cover on an earlier one" {
-  var market = market_of([0, 600, 600, 50], [(0, 2, 50, :a), (3, 0, 50, :c)])
+  var market = market_with_debts([0, 600, 600, 50], [(0, 2, 50, :a), (3, 0, 50, :c)])
   expect market.pay_premiums() == []
   expect market.cash == [0, 600, 650, 0]
 }
 
 test "a lapse that leaves its seller short is told before the lapse that it causes" {
-  var market = market_of([0, 600, 600, 49], [(0, 2, 50, :a), (3, 0, 50, :c)])
+  var market = market_with_debts([0, 600, 600, 49], [(0, 2, 50, :a), (3, 0, 50, :c)])
   expect ring_bell(edit market) == [
     "Strutt can't pay for £50-£100 of shaft C, so that cover lapses.",
     "You can't pay for £0-£50 of shaft A, so that cover lapses.",
@@ -127,7 +138,7 @@ test "a lapse that leaves its seller short is told before the lapse that it caus
 
 test "you're warned of your own lapses in their order, even one that another's lapse causes" {
   // Your purse of £50 meets the first premium, until Strutt can't pay you.
-  market = market_of([0, 600, 600, 49], [(0, 2, 50, :a), (0, 1, 60, :b), (3, 0, 50, :c)])
+  market = market_with_debts([0, 600, 600, 49], [(0, 2, 50, :a), (0, 1, 60, :b), (3, 0, 50, :c)])
   expect screens.lapse_warnings(market) == [
     "As things stand, your cover for £50-£100 of shaft B will lapse at the bell.",
     "As things stand, your cover for £0-£50 of shaft A will lapse at the bell.",
@@ -135,7 +146,7 @@ test "you're warned of your own lapses in their order, even one that another's l
 }
 
 test "a buyer that can't meet one premium still pays a later one that it can" {
-  var market = market_of([50, 600, 600, 600], [(0, 2, 100, :a), (0, 2, 10, :b)])
+  var market = market_with_debts([50, 600, 600, 600], [(0, 2, 100, :a), (0, 2, 10, :b)])
   expect market.pay_premiums().map(((shaft, _)) => shaft) == [:a]
   expect market.cash == [40, 600, 610, 600]
 }
@@ -157,7 +168,7 @@ test "each lapse is the first premium that a purse can't meet, and the rest are 
     if buyer == seller { none } else { (buyer, seller, Pounds(1 + premium), shaft) }
   })
 
-  var market = market_of(amounts(cash), debts), own_money = amounts(cash)
+  var market = market_with_debts(amounts(cash), debts), own_money = amounts(cash)
   for at, (seat, premium) in policies {
     insure(edit market, Shaft.all[at], [seat], premium)
     own_money[seat] += premium
@@ -201,7 +212,8 @@ test "a ruined insurer doesn't share the win with one that has no cash left" {
 test "what you keep depends only on your own frames and the layers that you bought there" {
   (layers, kept, due): (List<(Pounds, Pounds)>, Pounds, Pounds) =
     each(([(0, 500)], 300, 0), ([(0, 450)], 350, 25), ([(0, 100), (700, 1000)], 600, 150))
-  var market = market_of([600, each(600, 0), 600, 600], [])
+  var market = empty_market()
+  set_cash(edit market, 1, each(600, 0))
   insure(edit market, :a, [0, none, 0, 0])
   quote = Quote { seat: 1, premium: 5 }
   for (from, to) in layers { market.sign(on_shaft_a(0, from, to), quote) }
@@ -231,7 +243,8 @@ test "levies are paid shaft by shaft, and on each in the order of the seats" {
 }
 
 test "cover that has just lapsed doesn't lower a levy" {
-  var market = market_of([600, 600, 0, 600], [])
+  var market = empty_market()
+  set_cash(edit market, 2, 0)
   insure(edit market, :a, [none, 2, none, 2], premium: 20)
   layer = Layer { from: 300, to: 600 }
   market.books[0].cover.add(Contract { buyer: 2, seller: 3, layer, premium: 50 })
@@ -244,7 +257,8 @@ test "cover that has just lapsed doesn't lower a levy" {
 }
 
 test "a levy never takes the money for that shift's cover" {
-  var market = market_of([30, 600, 600, 600], [])
+  var market = empty_market()
+  set_cash(edit market, 0, 30)
   insure(edit market, :a, [0, none, 0, 0])
   expect market.spare_cash(0) == 60
   market.sign(on_shaft_a(0, 300, 550), Quote { seat: 1, premium: 60 })
@@ -266,7 +280,7 @@ test "the opponents who aren't ruined share the whole fee for an inspection" {
 }
 
 test "the fee for an inspection may take the money for that shift's cover" {
-  var market = market_of([30, 600, 600, 600], [(0, 1, 30, :a)])
+  var market = market_with_debts([30, 600, 600, 600], [(0, 1, 30, :a)])
   market.pay_inspection_fee()
   expect ring_bell(edit market) == ["You can't pay for £0-£50 of shaft A, so that cover lapses."]
   expect market.cash == [12, 606, 606, 606]

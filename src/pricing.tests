@@ -1,10 +1,10 @@
 import random
 import ./cover { Contract }
 import ./fixtures {
-  a2, all_breakdowns, b1, b2, drawn_layer, drawn_market, empty_market, first_jams, first_snaps,
-  insure, market_with_spare,
+  a2, all_breakdowns, b1, b2, drawn_layer, drawn_market, empty_market, insure, market_with_spare,
 }
 import ./insurers { seats }
+import ./market { set_cash }
 import ./mill { Condition, Outcome }
 
 const request = Request { buyer: 1, shaft: :b, layer: Layer { from: 0, to: 300 } }
@@ -54,7 +54,7 @@ test "an insurer with nothing at risk wants no cover" {
 test "a buyer turns down dear cover, and cheap cover from a seller with no cash" {
   var market = empty_market()
   insure(edit market, :a, [2, 2, 2])
-  _ = market.pay_for(:a, first_jams)
+  set_cash(edit market, 2, 0)
   insure(edit market, :b, [1, 1])
   buyer = view_of(market, 1, b1, :worn)
   quotes = [Quote { seat: 2, premium: 5 }, Quote { seat: 3, premium: 60 }]
@@ -70,7 +70,7 @@ test "a buyer takes the best of the quotes that it can pay for" {
   var market = market_with_spare(1, spare_cash - 20)
   insure(edit market, :b, [1, 1])  // These earn the other £20.
   insure(edit market, :a, [3])
-  for _ in 0..5 { _ = market.pay_for(:a, first_snaps) }
+  set_cash(edit market, 3, 100)
   expect view_of(market, 1, b1, :rickety).choose(request, [sound, poor]) == chosen
 }
 

@@ -2,6 +2,7 @@
 import ./fixtures {
   a1, b1, b2, empty_market, first_jams, first_snaps, insure, on_shaft_a, quiet, ruin,
 }
+import ./market { set_cash }
 import ./mill { Inspection }
 
 // You insure A1 and A2, and have bought one layer and sold another. Strutt is down to £100, and
@@ -12,8 +13,7 @@ fn busy_market() -> Market {
   market.sign(on_shaft_a(you, 100, 200), Quote { seat: 2, premium: 30 })
   market.sign(on_shaft_a(1, 0, 50), Quote { seat: you, premium: 12 })
   insure(edit market, :c, [3])
-  for _ in 0..5 { _ = market.pay_for(:c, first_snaps) }
-  _ = market.pay_for(:c, quiet)
+  set_cash(edit market, 3, 100)
   market
 }
 
@@ -31,7 +31,13 @@ test "a shaft's table shows what you saw, the odds and who insures each frame" {
       A3      £300  ?          0/0    31%           £93  Horrocks £10
       A4      £400  ?          0/0    31%          £125  -
     """
-  expect frames(your_view(), :c)[2..].map(row => row.words().get(3)) == ["5/6", "0/6", "0/6", "0/6"]
+}
+
+test "a shaft's table counts each frame's snaps, out of the shifts that it has run" {
+  var market = empty_market()
+  for outcome in List.filled(5, first_snaps) + [quiet] { _ = market.pay_for(:c, outcome) }
+  rows = frames(View(market, you, []), :c)[2..]
+  expect rows.map(row => row.words().get(3)) == ["5/6", "0/6", "0/6", "0/6"]
 }
 
 test "your net premiums count the cover that you sold for you, and what you bought against you" {
@@ -64,7 +70,7 @@ test "your quotes show what you'd still lose with each seller, even one that's s
 test "your tables show a levy that you couldn't pay, and leave it out of your losses" {
   var market = empty_market()
   insure(edit market, :a, [you; 4])
-  for _ in 0..5 { _ = market.pay_for(:a, first_snaps) }
+  set_cash(edit market, you, 100)
   view = View(market, you, [])
   row = risks(view, [:a])[1].words().list()
   expect market.cash[you] == 100 and (row[2], row[4]) == ("£350", "£1,000")
@@ -76,7 +82,7 @@ test "your tables show a levy that you couldn't pay, and leave it out of your lo
 test "a loss that neither of you could pay counts once, however often it would go round" {
   var market = empty_market()
   insure(edit market, :c, [3])
-  for _ in 0..5 { _ = market.pay_for(:c, first_snaps) }
+  set_cash(edit market, 3, 100)
 
   // You insure all £1,000 of shaft A. Strutt, who's down to £100, would send it all back to you.
   insure(edit market, :a, [you; 4])
