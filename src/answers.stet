@@ -14,6 +14,25 @@ pub fn words_of(line: [u8]) -> List<Text> {
   line.utf8_lossy().lower_ascii().words().map(word => "{word}")
 }
 
+// What you're asked for, and what the clerk would answer, both as a value and in words. Those two
+// are none if it would pass.
+pub data Question<T: Owned + Copy> { subject: Text, advice: T?, hint: Text? }
+
+pub fn Question.text(self) -> Text { "{@subject}, clerk ({@hint else "passes"}) or pass?" }
+
+// Reads the answers that every question shares, and leaves any other to `understand`. Returns none
+// for a pass. A question that allows an inspection has to look for one first.
+pub fn Question.choice(self, answer: [Text], understand: fn([Text]) -> T fails Mistake) -> T? {
+  match answer {
+    ["clerk"] => @advice
+    ["pass"] => none
+    ["inspect", ..] => fail Mistake {
+      message: "You can inspect when you're asked for bids or for a layer.",
+    }
+    else => some(understand(answer))
+  }
+}
+
 // Reads plain digits, or an amount as the game prints it.
 fn amount(word: Str) -> Pounds? {
   digits = word.trim_prefix("£")

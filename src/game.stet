@@ -21,6 +21,10 @@ pub type Game {
   claim @day <= days.size
   // Whoever is ruined is wound up before that shift ends, and never does business again.
   claim is_wound_up(@market)
+  // Only an inspection uses up the day's look, and only a shift brings another.
+  claim every method except [inspect, work_shift] {
+    @has_inspected_today == old @has_inspected_today
+  }
 
 pub fn Game.new(seed: Int) -> Game {
   var luck = random.new(seed)

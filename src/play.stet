@@ -1,6 +1,6 @@
 // The conversation with the player, a whole line at a time.
 import io
-import ./answers { Mistake }
+import ./answers { Mistake, Question }
 import ./book { Quote, levy_allowance }
 import ./game { Game, days }
 import ./insurers { Pounds, Seat, you }
@@ -43,80 +43,90 @@ fn say(lines: [Text]) {
 }
 
 // Asks until the answer isn't just something to look up. A blank line means pass.
-fn Session.next_answer(edit self, question: Str) -> List<Text> {
+fn next_answer(edit input: io.Reader, game: Game, question: Str) -> List<Text> {
   loop {
     Console.print("> {question}")
-    answer = answers.words_of(@input.read_line() else fail Quit {})
+    answer = answers.words_of(input.read_line() else fail Quit {})
     match answer {
       [] => return ["pass"]
       ["quit"] => fail Quit {}
       ["help"] => say([help.trim_end()])
-      ["mill"] => for shaft in Shaft.all { say(screens.frames(@game.view(you), shaft)) }
-      ["contracts"] => say(screens.contracts(@game.market) + [screens.cash(@game.market)])
-      ["levy"] => say(screens.levies(@game.market))
+      ["mill"] => for shaft in Shaft.all { say(screens.frames(game.view(you), shaft)) }
+      ["contracts"] => say(screens.contracts(game.market) + [screens.cash(game.market)])
+      ["levy"] => say(screens.levies(game.market))
       else => return answer
     }
   }
 }
 
-// Asks until `understand` accepts the answer.
-fn Session.ask<T: Owned>(edit self, question: Str, understand: fn([Text]) -> T fails Mistake) -> T {
+// Explains each mistake and repeats the question, until `understand` accepts the answer.
+fn ask_until_understood<T: Owned>(
+  edit input: io.Reader,
+  game: Game,
+  question: Str,
+  understand: fn([Text]) -> T fails Mistake,
+) -> T {
   loop {
-    answer = @next_answer(question)
-    if answer is ["inspect", ..] {
-      Console.print("You can inspect when you're asked for bids or for a layer.")
-      continue
-    }
-
-    return understand(answer) catch mistake {
+    return understand(next_answer(edit input, game, question)) catch Mistake(mistake) {
       Console.print(mistake.message)
       continue
     }
   }
 }
 
-// After an inspection, the question has to be worked out and shown again.
-type Reply<T> = answered(T) | inspected
-
-// Says whether the game has kept count of the inspections that were made between these two moments.
-spec fn counts_inspections(earlier: Game, later: Game) -> Bool {
-  if earlier.has_inspected_today == later.has_inspected_today {
-    Game.inspect.calls.size == 0
-  } else {
-    Game.inspect.calls.size == 1 and later.has_inspected_today
-  }
+// Returns none if you pass.
+fn Session.ask<T: Owned + Copy>(
+  edit self,
+  question: Question<T>,
+  understand: fn([Text]) -> T fails Mistake,
+) -> T? {
+  ask_until_understood(
+    edit @input,
+    @game,
+    question.text(),
+    answer => question.choice(answer, understand),
+  )
 }
 
-// Asks until `understand` accepts the answer, or you inspect a frame.
-fn Session.ask_or_inspect<T: Owned>(
-  edit self,
-  question: Str,
+type Reply<T> = answered(T?) | inspection(Frame)
+
+// Asks a question at which you may call for the inspector instead.
+fn read_reply<T: Owned + Copy>(
+  edit input: io.Reader,
+  game: Game,
+  question: Question<T>,
   understand: fn([Text]) -> T fails Mistake,
 ) -> Reply<T> {
-  claim counts_inspections(old @game, @game)
+  claim if succeeds and result is :inspection(frame) { game.inspection_refusal(frame) is none }
 
+  ask_until_understood(edit input, game, question.text(), answer => match answer {
+    ["inspect", ..] => :inspection(answers.frame_to_inspect(answer[1..], game))
+    else => :answered(question.choice(answer, understand))
+  })
+}
+
+// Carries out an inspection if you call for one. The caller then has to work out its question and
+// show it again.
+fn Session.ask_or_inspect<T: Owned + Copy>(
+  edit self,
+  question: Question<T>,
+  understand: fn([Text]) -> T fails Mistake,
+) -> Reply<T> {
   // You're told of whatever you paid to see.
   claim after Game.inspect returned seen { screens.finding(seen) called }
 
-  loop {
-    answer = @next_answer(question)
-    {
-      if answer is not ["inspect", ..] { return :answered(understand(answer)) }
+  reply = read_reply(edit @input, @game, question, understand)
 
-      frame = answers.frame_to_inspect(answer[1..], @game)
-
-      // allow(slow-guard): it looks at just the four seats.
-      Console.print(screens.finding(@game.inspect(frame)))
-      return :inspected
-    } catch mistake {
-      Console.print(mistake.message)
-    }
-  }
+  // allow(slow-guard): it looks at just the four seats.
+  if reply is :inspection(frame) { Console.print(screens.finding(@game.inspect(frame))) }
+  reply
 }
 
 fn Session.play_day(edit self) {
-  // You inspect at most once a day.
-  claim Game.inspect.calls.size <= 1
+  // You inspect at most once a day, as the second of these says. The first is only there to prove
+  // it: the game remembers any earlier inspection, and so would refuse another.
+  claim before Game.inspect(game, _) { game.has_inspected_today or Game.inspect never called }
+  claim before Game.inspect(_, _) { Game.inspect never called }
 
   // You have one turn a day to buy cover.
   claim if succeeds {
@@ -127,16 +137,11 @@ fn Session.play_day(edit self) {
     "=== {days[@game.day]}: shift {@game.day + 1} of {days.size} ===",
     screens.cash(@game.market),
   ])
-  for shaft in @game.running_shafts() {
-    invariant counts_inspections(old @game, @game)
-
-    @bid_for_frames(shaft)
-  }
+  for shaft in @game.running_shafts() { @bid_for_frames(shaft) }
 
   turns = @game.turn_order()
   for at, seat in turns {
     invariant Session.seek_cover.calls.size == turns[..at].count(each => each == you)
-    invariant counts_inspections(old @game, @game)
 
     if seat == you { @seek_cover() } else { @offer_cover(seat) }
   }
@@ -145,16 +150,12 @@ fn Session.play_day(edit self) {
 }
 
 fn Session.bid_for_frames(edit self, shaft: Shaft) {
-  claim counts_inspections(old @game, @game)
-
   frames = @game.uninsured_frames(shaft)
   if frames.is_empty() { return }
 
   loop {
-    invariant counts_inspections(old @game, @game)
-
     :answered(bids) = @invite_bids(shaft, frames) else continue
-    say(screens.opened_bids(@game.hold_tenders(bids)))
+    say(screens.opened_bids(@game.hold_tenders(bids else frames.map(no_bid))))
     return
   }
 }
@@ -171,16 +172,13 @@ fn Session.invite_bids(edit self, shaft: Shaft, frames: [Frame]) -> Reply<List<(
         "Each shift, the mill levies half of what you keep above {money(levy_allowance)} on a shaft.",
       ]
   )
-  @ask_or_inspect(
-    "Your premiums a shift (- skips a frame), clerk (bids {example}) or pass?",
-    answer => {
-      match answer {
-        ["clerk"] => advice
-        ["pass"] => frames.map(no_bid)
-        else => answers.bids(answer, view.market, frames)
-      }
-    },
-  )
+  question = Question {
+    subject: "Your premiums a shift (- skips a frame)",
+    advice,
+    hint: "bids {example}",
+  }
+
+  @ask_or_inspect(question, answer => answers.bids(answer, view.market, frames))
 }
 
 fn no_bid(frame: Frame) -> (Frame, Pounds?) { (frame, none) }
@@ -206,14 +204,10 @@ fn Session.offer_cover(edit self, buyer: Seat) {
   request = @game.view(buyer).worst_risk() else return
   view = @game.view(you)
   advice = view.quote(request)?.premium
-  hint = advice.map(premium => "asks {premium}") else "passes"
+  hint = advice.map(premium => "asks {premium}")
   say(screens.rival_request(view, request) + screens.lapse_warnings(view.market))
-  yours: Pounds? = @ask("Your premium a shift, clerk ({hint}) or pass?", answer => match answer {
-    ["clerk"] => advice
-    ["pass"] => none
-    else => some(answers.price(answer, request))
-  })
-
+  question = Question { subject: "Your premium a shift", advice, hint }
+  yours = @ask(question, answer => answers.price(answer, request))
   quotes = @game.call_for_quotes(request, yours)
   Console.print(screens.opened_quotes(quotes))
   @conclude(request, @game.view(buyer).choose(request, quotes))
@@ -221,14 +215,11 @@ fn Session.offer_cover(edit self, buyer: Seat) {
 
 fn Session.seek_cover(edit self) {
   claim Game.call_for_quotes.calls.size <= 3
-  claim counts_inspections(old @game, @game)
 
   // Once a call has come to nothing, the clerk would only suggest much the same layer again, unless
   // an inspection has told it something new.
   var is_clerk_hopeful = true, used = 0
   while used < calls_per_day {
-    invariant counts_inspections(old @game, @game)
-
     view = @game.view(you)
     left = (calls_per_day - used).with_noun("call")
     heading = "Your turn to buy cover, with {left} for quotes left today."
@@ -249,7 +240,7 @@ fn Session.seek_cover(edit self) {
   }
 }
 
-fn Session.choose_layer(edit self, advice: Request?) -> Reply<Request?> {
+fn Session.choose_layer(edit self, advice: Request?) -> Reply<Request> {
   claim if succeeds and result is :answered(some(request)) {
     request.buyer == you or advice == request
   }
@@ -257,12 +248,8 @@ fn Session.choose_layer(edit self, advice: Request?) -> Reply<Request?> {
   market = copy @game.market
   running = @game.running_shafts()
   hint = advice.map(wanted => "asks {wanted.shaft.letter} {wanted.layer.from} {wanted.layer.to}")
-    else "passes"
-  @ask_or_inspect("A layer (such as A 100 300), clerk ({hint}) or pass?", answer => match answer {
-    ["clerk"] => advice
-    ["pass"] => none
-    else => some(answers.request(answer, market, running))
-  })
+  question = Question { subject: "A layer (such as A 100 300)", advice, hint }
+  @ask_or_inspect(question, answer => answers.request(answer, market, running))
 }
 
 fn Session.choose_seller(edit self, request: Request, quotes: [Quote]) -> Quote? {
@@ -275,13 +262,10 @@ fn Session.choose_seller(edit self, request: Request, quotes: [Quote]) -> Quote?
 
   view = @game.view(you)
   advice = view.choose(request, quotes)
-  hint = advice.map(quote => "takes {name(quote.seat)}") else "passes"
+  hint = advice.map(quote => "takes {name(quote.seat)}")
   say(screens.your_quotes(view, request, quotes))
-  @ask("A seller's name, clerk ({hint}) or pass?", answer => match answer {
-    ["clerk"] => advice
-    ["pass"] => none
-    else => some(answers.seller(answer, view.market, quotes))
-  })
+  question = Question { subject: "A seller's name", advice, hint }
+  @ask(question, answer => answers.seller(answer, view.market, quotes))
 }
 
 fn Session.conclude(edit self, request: Request, chosen: Quote?) {
