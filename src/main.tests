@@ -1,5 +1,5 @@
-// Plays the real program on a simulated machine, for the tests in terminal/. That folder has a file
-// for each part of the game, so a new test of what's typed and printed goes there.
+// Plays the real program on a simulated machine, for the tests in terminal_*.tests. There's one of
+// those for each part of the game, so a new test of what's typed and printed goes there.
 import server/scenarios { run_command }
 
 // Types each answer on a line of its own, and returns all that the game printed.

@@ -1,7 +1,7 @@
 // Paying to see a frame, and the refusals.
 import server/scenarios
-import ../auditor { audit }
-import ../main { replies, transcript }
+import ./auditor { audit }
+import ./main { replies, transcript }
 
 test "after an inspection, you're invited to bid again with new figures" with scenarios {
   printed = transcript(1, ["inspect A1", "contracts", "clerk"])

@@ -1,6 +1,6 @@
 // Bidding for frames.
 import server/scenarios
-import ../main { all_week, repeated, replies, transcript }
+import ./main { all_week, repeated, replies, transcript }
 
 test "the clerk bids at least each frame's average loss, though you may bid less" with scenarios {
   printed = transcript(46, repeated(11, ["clerk"]) + ["1 1 1 1"])

@@ -1,9 +1,9 @@
 // The clerk's figures and advice, and the opponents' decisions.
 import server/scenarios
-import ../game { Game }
-import ../main { all_week, repeated, transcript }
-import ../mornings { trade }
-import ../screens
+import ./game { Game }
+import ./main { all_week, repeated, transcript }
+import ./mornings { trade }
+import ./screens
 
 test "at the terminal, every insurer decides as it would from its own view alone" with scenarios {
   set_time_limit(300s)

@@ -1,6 +1,6 @@
 // What holds at any question: mistakes, looking things up and quitting.
 import server/scenarios
-import ../main { transcript }
+import ./main { transcript }
 
 test "a mistake is explained, and the question is asked again" with scenarios {
   printed = transcript(1, ["1 2", "1 - - -"])

@@ -1,10 +1,10 @@
 // Cover that its buyer can't pay for, and the warnings of it.
 import random
 import server/scenarios
-import ../auditor { audit }
-import ../game { Game }
-import ../main { all_week, repeated, transcript }
-import ../mornings { trade }
+import ./auditor { audit }
+import ./game { Game }
+import ./main { all_week, repeated, transcript }
+import ./mornings { trade }
 
 test "cover is kept if the premiums due in the same shift pay for it" with scenarios {
   var game = Game(65)

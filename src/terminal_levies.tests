@@ -1,7 +1,7 @@
 // The levy, its reminder and the tables that show it.
 import server/scenarios
-import ../auditor { audit }
-import ../main { all_week, transcript }
+import ./auditor { audit }
+import ./main { all_week, transcript }
 
 test "a levy is paid before the shaft runs, and the reckoning counts it" with scenarios {
   printed = transcript(1, ["1 1 1 1", "pass"])

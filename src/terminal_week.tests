@@ -1,8 +1,8 @@
 // Whole weeks, through to ruin or the reckoning. The auditor checks the figures.
 import random
 import server/scenarios
-import ../auditor { audit }
-import ../main { all_week, transcript }
+import ./auditor { audit }
+import ./main { all_week, transcript }
 
 test "a player who always passes ends the week with the cash they began with" with scenarios {
   printed = transcript(1, all_week([each("pass", "")]))

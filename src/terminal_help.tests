@@ -1,6 +1,6 @@
 // What the help and the opening lines have to say.
 import server/scenarios
-import ../main { replies, transcript }
+import ./main { replies, transcript }
 
 // What the help command prints, with the lines of each section joined into one.
 fn unwrapped_help() -> Text { replies(1, ["help"])[0].replace("\n  ", " ") }

@@ -1,6 +1,6 @@
 // Buying and selling layers of cover.
 import server/scenarios
-import ../main { all_week, repeated, replies, transcript }
+import ./main { all_week, repeated, replies, transcript }
 
 test "you can buy a layer and sell one, and each premium changes hands" with scenarios {
   printed =
