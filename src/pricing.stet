@@ -43,7 +43,13 @@ pub fn View.average_loss(self, frame: Frame) -> F64 {
 }
 
 // What an insurer stands to lose on one shaft in one shift.
-pub data Exposure { mean: F64, variance: F64, worst: Int }
+pub data Exposure {
+  losses: List<Int>,  // One for each scenario. These and the next three leave out the levy.
+  mean: F64,
+  variance: F64,
+  worst: Int,
+  levy: Pounds,
+}
 
 // Returns this insurer's loss in each scenario, including what a seller would fail to pay it. The
 // others have what the bell will leave them as the market stands, even if `book` has a new deal.
@@ -63,30 +69,62 @@ fn View.losses(self, book: Book, scenarios: [Scenario]) -> List<Int> {
   })
 }
 
-pub fn View.exposure(self, book: Book, scenarios: [Scenario]) -> Exposure {
+fn View.exposure(self, book: Book, scenarios: [Scenario]) -> Exposure {
+  losses = @losses(book, scenarios)
   var mean = 0.0, mean_square = 0.0, worst = 0
-  for at, loss in @losses(book, scenarios) {
+  for at, loss in losses {
     chance = scenarios[at].chance
     mean += chance * F64(loss)
     mean_square += chance * F64(loss * loss)
     worst = max(worst, loss)
   }
 
-  Exposure { mean, variance: mean_square - mean * mean, worst }
+  Exposure { losses, mean, variance: mean_square - mean * mean, worst, levy: book.levy(@seat) }
 }
 
-// What this insurer would pay each shift to be rid of an exposure.
+pub fn View.current_exposure(self, shaft: Shaft) -> Exposure {
+  @exposure(@market.book(shaft), @forecast(shaft))
+}
+
+// An insurer's exposure on one shaft, before and after a bid or a deal that it's weighing.
+pub data Change { before: Exposure, after: Exposure }
+
+// Compares the shaft's book with `changed`.
+fn View.weigh(self, shaft: Shaft, changed: Book) -> Change {
+  scenarios = @forecast(shaft)
+  Change { before: @exposure(@market.book(shaft), scenarios), after: @exposure(changed, scenarios) }
+}
+
+// What it would mean for this insurer if that seller took the layer, apart from the premium.
+pub fn View.weigh_deal(self, request: Request, seller: Seat) -> Change {
+  @weigh(request.shaft, @book_with(request, seller))
+}
+
+// The shaft's book as it would be if this seller took the layer.
+fn View.book_with(self, request: Request, seller: Seat) -> Book {
+  var book = copy @market.book(request.shaft)
+
+  // allow(slow-guard): a shaft has room for only a few dozen contracts.
+  book.cover.add(request.at(Quote { seat: seller, premium: 0 }))
+  book
+}
+
+// The most that a change could save in one shift, in losses and levy.
+fn Change.greatest_saving(self) -> Int {
+  cuts = List.filled_by(@before.losses.size, at => @before.losses[at] - @after.losses[at])
+  largest_cut = cuts.max() else panic("a forecast has scenarios")
+  largest_cut + @before.levy - @after.levy
+}
+
+// What this insurer would pay each shift to be rid of an exposure's losses.
 fn View.cost(self, exposure: Exposure) -> F64 {
   exposure.mean + temperaments[@seat].caution * exposure.variance / F64(@market.cash[@seat] + nerve)
 }
 
-// What it would cost this insurer to have `changed` in place of the shaft's book. A levy is
-// certain, so it counts pound for pound.
-fn View.cost_of_change(self, shaft: Shaft, changed: Book) -> F64 {
-  scenarios = @forecast(shaft)
-  book = @market.book(shaft)
-  risk = @cost(@exposure(changed, scenarios)) - @cost(@exposure(book, scenarios))
-  risk + F64(changed.levy(@seat) - book.levy(@seat))
+// A levy is certain, so it counts pound for pound.
+fn View.cost_of_change(self, change: Change) -> F64 {
+  risk = @cost(change.after) - @cost(change.before)
+  risk + F64(change.after.levy - change.before.levy)
 }
 
 // Returns none if the premium would be more than the risk could ever pay.
@@ -114,18 +152,9 @@ pub fn View.bid(self, frame: Frame) -> Quote? uses nothing {
   var insured = copy @market.book(frame.shaft)
   insured.frames[frame.place].policy = Quote { seat: @seat, premium: 0 }
   value = insured.frames[frame.place].value
-  bid = try @price(@cost_of_change(frame.shaft, insured), value)
+  bid = try @price(@cost_of_change(@weigh(frame.shaft, insured)), value)
   least = @average_loss(frame).ceil().to_int(0, value) else panic("a chance is between 0 and 1")
   Quote { ..bid, premium: max(bid.premium, least) }
-}
-
-// The shaft's book as it would be if this seller took the layer.
-pub fn View.book_with(self, request: Request, seller: Seat) -> Book {
-  var book = copy @market.book(request.shaft)
-
-  // allow(slow-guard): a shaft has room for only a few dozen contracts.
-  book.cover.add(request.at(Quote { seat: seller, premium: 0 }))
-  book
 }
 
 pub fn View.quote(self, request: Request) -> Quote? uses nothing {
@@ -133,22 +162,12 @@ pub fn View.quote(self, request: Request) -> Quote? uses nothing {
     quote.seat == @seat and 1 <= quote.premium <= request.layer.to - request.layer.from
   }
 
-  cost = @cost_of_change(request.shaft, @book_with(request, @seat))
+  cost = @cost_of_change(@weigh_deal(request, @seat))
 
   // A layer that no bill reaches today isn't free, since its buyer may take on more tomorrow.
   jam_chance = chance_that(@forecast(request.shaft), outcome => outcome.is_jammed)
   least = 0.5 * jam_chance * F64(request.layer.limit())
   @price(max(cost, least), request.layer.limit())
-}
-
-// The most that this seller's cover could save its buyer in one shift, in losses and levy.
-fn View.greatest_saving(self, request: Request, seller: Seat) -> Int {
-  (book, covered) = (@market.book(request.shaft), @book_with(request, seller))
-  scenarios = @forecast(request.shaft)
-  (without, with_deal) = (@losses(book, scenarios), @losses(covered, scenarios))
-  cuts = List.filled_by(scenarios.size, at => without[at] - with_deal[at])
-  largest_cut = cuts.max() else panic("a forecast has scenarios")
-  largest_cut + book.levy(@seat) - covered.levy(@seat)
 }
 
 // Of the quotes that this buyer can pay for and could gain by, returns the one that leaves it best
@@ -157,7 +176,8 @@ fn View.greatest_saving(self, request: Request, seller: Seat) -> Int {
 pub fn View.choose(self, request: Request, quotes: [Quote]) -> Quote? uses nothing {
   claim if result is some(quote) { quotes.has(quote) and quote.premium <= spare(@market, @seat) }
 
-  // There's some way for the shift to go in which the deal leaves the buyer better off.
+  // There's some way for the shift to go in which the deal leaves the buyer better off. This
+  // makes its own comparison, so that it doesn't share a slip with `weigh_deal`.
   claim if result is some(quote) {
     (book, covered) = (@market.book(request.shaft), @book_with(request, quote.seat))
     scenarios = @forecast(request.shaft)
@@ -168,18 +188,26 @@ pub fn View.choose(self, request: Request, quotes: [Quote]) -> Quote? uses nothi
   }
 
   spare_cash = @market.spare_cash(@seat)
+  var best: Quote? = none, lowest_cost = 0.0
+  for quote in quotes {
+    invariant if best is some(chosen) {
+      chosen.premium < @weigh_deal(request, chosen.seat).greatest_saving()
+    }
 
-  // Without the second test, a buyer with little cash would pay more for safety than it could save.
-  eligible = quotes.filter(quote => {
-    quote.premium <= spare_cash and quote.premium < @greatest_saving(request, quote.seat)
-  })
+    if quote.premium > spare_cash { continue }
 
-  costs = eligible.map(quote => {
-    F64(quote.premium) + @cost_of_change(request.shaft, @book_with(request, quote.seat))
-  })
+    // A buyer with little cash is so nervous that it would pay more for safety than it could save.
+    change = @weigh_deal(request, quote.seat)
+    if quote.premium >= change.greatest_saving() { continue }
 
-  best = try costs.find_min_by(cost => cost)
-  if costs[best] < 0.0 { eligible[best] } else { none }
+    cost = F64(quote.premium) + @cost_of_change(change)
+    if cost < lowest_cost {
+      best = quote
+      lowest_cost = cost
+    }
+  }
+
+  best
 }
 
 // Returns the layer that this insurer most wants to be rid of: the one that costs it most, beyond
@@ -193,7 +221,7 @@ pub fn View.worst_risk(self) -> Request? uses nothing {
   var worst: Request? = none, best_gain = 0.0
   for request in @possible_requests() {
     for seller in sellers {
-      relief = -@cost_of_change(request.shaft, @book_with(request, seller.seat))
+      relief = -@cost_of_change(@weigh_deal(request, seller.seat))
       if relief <= best_gain { continue }
 
       guess = seller.quote(request) else continue

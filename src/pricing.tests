@@ -232,7 +232,11 @@ test "a buyer passes over just the quotes that can't leave it better off" (seed:
     best = worthwhile
       .filter(quote => quote.premium <= view.market.spare_cash(view.seat))
       .map(quote => {
-        (F64(quote.premium) + view.cost_of_change(shaft, view.book_with(wanted, quote.seat)), quote)
+        (
+          F64(quote.premium)
+            + view.cost_of_change(view.weigh(shaft, view.book_with(wanted, quote.seat))),
+          quote,
+        )
       })
       .filter(((cost, _)) => cost < 0.0)
       .min_by(((cost, _)) => cost)

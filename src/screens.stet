@@ -6,7 +6,7 @@ import ./insurers { seats, you }
 import ./market { Market, Request, inspection_fee }
 import ./mill { Frame, Inspection, Shaft }
 import ./odds { chance_that }
-import ./pricing { View }
+import ./pricing { Change, Exposure, View }
 import ./words { columns, does, listed, money, name, span }
 
 fn percent(chance: F64) -> Text { "{(chance * 100.0).to_fixed(0)}%" }
@@ -70,11 +70,11 @@ pub fn risks(view: View, shafts: [Shaft]) -> List<Text> {
   ]
   for shaft in shafts {
     book = view.market.book(shaft)
-    exposure = view.exposure(book, view.forecast(shaft))
+    exposure = view.current_exposure(shaft)
     rows.push([
       shaft.letter,
       money(book.net_premiums(you)),
-      money(book.levy(you)),
+      money(exposure.levy),
       about(exposure.mean),
       money(exposure.worst),
       book.cover.stretches(you).map(span).join(", "),
@@ -85,9 +85,7 @@ pub fn risks(view: View, shafts: [Shaft]) -> List<Text> {
 }
 
 pub fn rival_request(view: View, request: Request) -> List<Text> {
-  scenarios = view.forecast(request.shaft)
-  before = view.exposure(view.market.book(request.shaft), scenarios)
-  after = view.exposure(view.book_with(request, you), scenarios)
+  Change { before, after } = view.weigh_deal(request, you)
   [
     "{name(request.buyer)} wants cover for {span(request.layer)} of its bills from shaft {request.shaft.letter}.",
     "If you sell it, your average loss there goes from {about(before.mean)} to {about(after.mean)} a shift,",
@@ -108,28 +106,24 @@ pub fn opened_quotes(quotes: [Quote]) -> Text {
   "Quotes: {quotes.map(quote => priced(quote)).join(", ")}"
 }
 
+fn figures(exposure: Exposure) -> List<Text> {
+  [about(exposure.mean), money(exposure.worst), money(exposure.levy)]
+}
+
 pub fn your_quotes(view: View, request: Request, quotes: [Quote]) -> List<Text> {
-  scenarios = view.forecast(request.shaft)
-  book = view.market.book(request.shaft)
-  kept = view.exposure(book, scenarios)
   var rows: List<List<Text>> = [
     ["Seller", "Its cash", "Premium", "Your average loss", "Your worst", "Your levy"],
   ]
   for quote in quotes {
-    covered = view.book_with(request, quote.seat)
-    exposure = view.exposure(covered, scenarios)
-    purse = money(view.market.cash[quote.seat])
-    rows.push([
+    offer: List<Text> = [
       name(quote.seat),
-      purse,
+      money(view.market.cash[quote.seat]),
       money(quote.premium),
-      about(exposure.mean),
-      money(exposure.worst),
-      money(covered.levy(you)),
-    ])
+    ]
+    rows.push(offer + figures(view.weigh_deal(request, quote.seat).after))
   }
 
-  rows.push(["(nobody)", "", "", about(kept.mean), money(kept.worst), money(book.levy(you))])
+  rows.push(["(nobody)", "", ""] + figures(view.current_exposure(request.shaft)))
   ["Quotes for {span(request.layer)} of your bills from shaft {request.shaft.letter}:"]
     + columns(rows, [:left, :right, :right, :right, :right, :right])
 }
