@@ -32,6 +32,10 @@ const temperaments: [Temperament; seat_count] = [
 // An insurer feels this much richer than it is, so that one with no cash still has a price.
 const nerve = 100
 
+// A layer that no bill reaches today isn't free, since its buyer may take on more tomorrow. So a
+// seller supposes that a jam would cost it at least this share of the layer's limit.
+const least_share_lost_in_a_jam = 0.5
+
 pub fn View.forecast(self, shaft: Shaft) -> List<Scenario> {
   odds.forecast(@market.book(shaft), shaft, @inspections)
 }
@@ -153,8 +157,11 @@ pub fn View.bid(self, frame: Frame) -> Quote? uses nothing {
   insured.frames[frame.place].policy = Quote { seat: @seat, premium: 0 }
   value = insured.frames[frame.place].value
   bid = try @price(@cost_of_change(@weigh(frame.shaft, insured)), value)
-  least = @average_loss(frame).ceil().to_int(0, value) else panic("a chance is between 0 and 1")
-  Quote { ..bid, premium: max(bid.premium, least) }
+
+  // This floor is on the premium, so it comes after the markup. It only has to break even.
+  break_even =
+    @average_loss(frame).ceil().to_int(0, value) else panic("a chance is between 0 and 1")
+  Quote { ..bid, premium: max(bid.premium, break_even) }
 }
 
 pub fn View.quote(self, request: Request) -> Quote? uses nothing {
@@ -164,10 +171,10 @@ pub fn View.quote(self, request: Request) -> Quote? uses nothing {
 
   cost = @cost_of_change(@weigh_deal(request, @seat))
 
-  // A layer that no bill reaches today isn't free, since its buyer may take on more tomorrow.
+  // This floor is a guess at what the layer will cost, so it's marked up like any other cost.
   jam_chance = chance_that(@forecast(request.shaft), outcome => outcome.is_jammed)
-  least = 0.5 * jam_chance * F64(request.layer.limit())
-  @price(max(cost, least), request.layer.limit())
+  least_cost = least_share_lost_in_a_jam * jam_chance * F64(request.layer.limit())
+  @price(max(cost, least_cost), request.layer.limit())
 }
 
 // Of the quotes that this buyer can pay for and could gain by, returns the one that leaves it best
