@@ -151,11 +151,13 @@ pub fn Market.cash_after_bell(self) -> Amounts {
 }
 
 // Unless cover lapses, the bell leaves each insurer just the cash that the estimates counted on.
-pub fn bell_leaves_what_was_counted(edit market: Market) -> Bool {
+// Nothing calls this. It exists only to be proved, since a claim can't itself make calls that edit
+// a market.
+pub fn bell_leaves_what_was_counted(market: Market) -> Bool {
   claim result
 
-  counted = market.cash_after_bell()
-  lapsed = market.pay_premiums()
-  _ = market.pay_levies()
-  not lapsed.is_empty() or market.cash == counted
+  var rehearsal = copy market
+  lapsed = rehearsal.pay_premiums()
+  _ = rehearsal.pay_levies()
+  not lapsed.is_empty() or rehearsal.cash == market.cash_after_bell()
 }

@@ -137,6 +137,7 @@ pub spec fn kept_risk(book: Book, seat: Int) -> Int {
   })
 }
 
+// The rules' £300 is written out here as a second check on `levy_allowance`.
 pub spec fn levy_due(book: Book, seat: Int) -> Int { max(kept_risk(book, seat) - 300, 0) / 2 }
 
 pub fn Book.insured_value(self, seat: Seat) -> Pounds {

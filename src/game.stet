@@ -1,4 +1,7 @@
 // A week at the mill. This is the only module that holds both the market and the secrets.
+//
+// The claims write out the rules' 6 shifts and £18 fee, and don't use `days` or `inspection_fee`.
+// That's a second check, which fails if one of those is changed by mistake.
 import random { Rng }
 import ./book { Book, Quote, is_absent }
 import ./cover { Contract }
@@ -115,7 +118,8 @@ pub fn Game.inspect(edit self, frame: Frame) -> Inspection {
 }
 
 // Whichever frames you inspect in two games, and whatever you find, an opponent still can't tell
-// them apart, so `secrets_change_no_decision` goes on applying to them.
+// them apart, so `secrets_change_no_decision` goes on applying to them. Nothing calls this. It
+// exists only to be proved, since a claim can't itself make calls that edit a game.
 pub fn inspections_stay_secret(
   edit one: Game,
   first: Frame,

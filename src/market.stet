@@ -137,6 +137,7 @@ pub fn Market.pay_inspection_fee(edit self) {
   require @cash[you] >= inspection_fee
   require @is_ruined[1..].has(false)
 
+  // The rules' £18 is written out here as a second check on `inspection_fee`.
   spec standing = (old @is_ruined)[1..].count(is_out => not is_out)
   claim @cash[you] == (old @cash)[you] - 18
   claim every seat in 1..seat_count {

@@ -214,6 +214,7 @@ fn Session.offer_cover(edit self, buyer: Seat) {
 }
 
 fn Session.seek_cover(edit self) {
+  // The rules' three calls are written out here as a second check on `calls_per_day`.
   claim Game.call_for_quotes.calls.size <= 3
 
   // Once a call has come to nothing, the clerk would only suggest much the same layer again, unless
