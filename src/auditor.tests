@@ -56,9 +56,9 @@ fn ends_of(layer: Str) -> (Int, Int) {
 }
 
 fn Ledger.pay(edit self, name: Str, amount: Int) {
-  edit purse = @cash.get(name) else panic("money moved for a ruined insurer")
-  purse += amount
-  expect purse >= 0
+  edit balance = @cash.get(name) else panic("money moved for a ruined insurer")
+  balance += amount
+  expect balance >= 0
 }
 
 fn Ledger.read_trading(edit self, words: [Text]) {
@@ -97,8 +97,8 @@ fn Ledger.read_trading(edit self, words: [Text]) {
       @quotes = ""
     }
     ["Quotes", ..] | ["Nobody", "will", "touch", "it"] => @quotes = words.join(" ") + " "
-    ["Horrocks" | "Murray" | "Strutt", purse, premium, _, _, levy] if purse.starts_with("£") => {
-      expect @cash.get(words[0]) == pounds(purse)
+    ["Horrocks" | "Murray" | "Strutt", cash, premium, _, _, levy] if cash.starts_with("£") => {
+      expect @cash.get(words[0]) == pounds(cash)
       asked = @asked else panic("no call was made")
       covered = Ledger { ..self, deals: @deals + [asked] }
       expect pounds(levy) == covered.levy("You", asked.shaft)
@@ -391,9 +391,10 @@ fn Ledger.read_totals(edit self, words: [Text]) {
       @day += 1
     }
     ["Cash", ..] => {
-      purses =
-        insurers.map(name => "{name} " + (@cash.get(name).map(purse => "£{purse}") else "ruined"))
-      expect words[1..].join(" ") == purses.join(" ")
+      balances = insurers.map(
+        name => "{name} " + (@cash.get(name).map(balance => "£{balance}") else "ruined")
+      )
+      expect words[1..].join(" ") == balances.join(" ")
     }
     ["The", "mill", "paid", paid, .., lost] =>
       expect (pounds(paid), pounds(lost)) == (@premiums, @borne + @unpaid)

@@ -110,7 +110,7 @@ pub fn Market.pay_levies(edit self) -> List<Levy> {
   claim every levy in result { is_charged(levy, @books, old @cash) }
 
   // Nobody is ruined, no business ends, and nothing is added to the mill's unpaid loss.
-  claim identical(self, Market { ..old self, cash: @cash, levies: @levies })
+  claim identical(self, Market { ..old self, cash: @cash, levies_paid: @levies_paid })
 
   var levies = List<Levy>()
   for at, book in @books {
@@ -124,7 +124,7 @@ pub fn Market.pay_levies(edit self) -> List<Levy> {
 
       paid = min(due, @cash[seat])
       @cash[seat] -= paid
-      @levies += paid
+      @levies_paid += paid
       levies.push(Levy { shaft: Shaft.all[at], seat, kept: book.kept(seat), due, paid })
     }
   }

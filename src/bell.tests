@@ -155,7 +155,7 @@ test "levies are paid shaft by shaft, and on each in the order of the seats" {
     "You keep £500 on shaft B, and pay a levy of £100.",
     "Murray keeps £500 on shaft B, and pays a levy of £100.",
   ]
-  expect (market.cash, market.levies) == ([520, 470, 520, 570], 400)
+  expect (market.cash, market.levies_paid) == ([520, 470, 520, 570], 400)
 }
 
 test "cover that has just lapsed doesn't lower a levy" {

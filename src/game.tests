@@ -124,7 +124,7 @@ test "whoever is short of its levies pays all that it has, and the rest is forgi
     "Shaft C hums all shift.",
   ]
   expect game.market.cash[you] == 0 and not game.market.is_ruined[you]
-  expect (game.market.levies, game.market.unpaid) == (140, 0)
+  expect (game.market.levies_paid, game.market.unpaid) == (140, 0)
 
   // Nothing is carried over to the next shift.
   expect game.work_shift().levies.map(levy => (levy.due, levy.paid))

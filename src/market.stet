@@ -26,12 +26,12 @@ pub type Market {
   pub readonly mill_premiums: Int = 0,
   pub readonly mill_losses: Int = 0,
   pub readonly unpaid: Int = 0,
-  pub readonly levies: Int = 0,  // What was paid, without what was forgiven.
+  pub readonly levies_paid: Int = 0,  // The total so far, without what was forgiven.
 }
   // Money only enters as the mill's premiums, and only leaves as levies and the part of its losses
   // that's paid.
   claim @cash.sum()
-    == seat_count * starting_cash + @mill_premiums - (@mill_losses - @unpaid) - @levies
+    == seat_count * starting_cash + @mill_premiums - (@mill_losses - @unpaid) - @levies_paid
 
 pub fn Market.new(take books: [Book; shaft_count]) -> Market { Market { books } }
 

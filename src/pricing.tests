@@ -166,17 +166,17 @@ test "if no cover lapses, each figure is what that breakdown would cost after th
   _ = after_bell.pay_levies()
 
   // A figure can be more than its insurer has, and then the breakdown takes all of that.
-  purse = after_bell.cash[view.seat]
+  cash_left = after_bell.cash[view.seat]
   book = view.market.book(shaft)
   var dearest = 0
   for outcome in all_breakdowns() {
     var market = copy after_bell
     cost = market.pay_for(shaft, outcome).borne[view.seat]
-    expect cost == min(view.loss_if(book, outcome), purse)
+    expect cost == min(view.loss_if(book, outcome), cash_left)
     dearest = max(dearest, cost)
   }
 
-  expect dearest == min(view.exposure(book, view.forecast(shaft)).worst, purse)
+  expect dearest == min(view.exposure(book, view.forecast(shaft)).worst, cash_left)
 }
 
 test "whichever frames an insurer wins, its bids pay for their losses on average" (seed: Int) {

@@ -1,4 +1,5 @@
-// The tables that the player reads. They're made from a View, so they can't give away a secret.
+// The tables and messages that the player reads. Those with odds or inspections are made from the
+// player's View, and the rest from what's public, so none can give away an opponent's secret.
 import ./book { Quote }
 import ./cover { Contract }
 import ./game { Tender }
@@ -170,7 +171,7 @@ pub fn levies(market: Market) -> List<Text> {
 }
 
 pub fn cash(market: Market) -> Text {
-  purses = seats.map(seat => {
+  balances = seats.map(seat => {
     if market.is_ruined[seat] {
       "{name(seat)} ruined"
     } else {
@@ -178,7 +179,7 @@ pub fn cash(market: Market) -> Text {
     }
   })
 
-  "Cash: {purses.join(", ")}"
+  "Cash: {balances.join(", ")}"
 }
 
 pub fn reckoning(market: Market) -> List<Text> {
@@ -187,7 +188,7 @@ pub fn reckoning(market: Market) -> List<Text> {
     "=== The reckoning ===",
     "The mill paid {money(market.mill_premiums)} in premiums and lost {money(market.mill_losses)}.",
     "Insurers bore {money(borne)} of that, and {money(market.unpaid)} went unpaid.",
-    "The mill took {money(market.levies)} in levies.",
+    "The mill took {money(market.levies_paid)} in levies.",
     cash(market),
     verdict(market),
   ]

@@ -20,7 +20,7 @@ pub fn Secrets.new(take luck: Rng) -> Secrets {
   }
 
   var inspections: [List<Inspection>; seat_count] = [[], [], [], []]
-  for edit seen in inspections { seen = inspect(conditions, edit luck) }
+  for edit seen in inspections { seen = deal_free_looks(conditions, edit luck) }
   Secrets { conditions, inspections, luck }
 }
 
@@ -29,8 +29,8 @@ fn deal_condition(edit luck: Rng) -> Condition {
   Condition.all[luck.weighted(weights) else panic("the conditions' chances are positive")]
 }
 
-// An insurer sees one frame of each shaft. Two insurers may have seen the same one.
-fn inspect(conditions: Conditions, edit luck: Rng) -> List<Inspection> {
+// An insurer starts by seeing one frame of each shaft. Two insurers may have seen the same one.
+fn deal_free_looks(conditions: Conditions, edit luck: Rng) -> List<Inspection> {
   Shaft.all.map(shaft => {
     place = luck.below(frames_per_shaft)
     Inspection { frame: Frame { shaft, place }, condition: conditions[Int(shaft)][place] }

@@ -48,21 +48,21 @@ test "payments match a model in which everyone pays in order from what they coll
   owed = settled.journey.owed.map(payout => payout.amount)
   var hoped = copy owed
   loop {
-    var purses = cash.map(amount => Int(amount)), unpaid = 0, paid = List<Int>()
-    for position, contract in cover.contracts { purses[contract.buyer] += hoped[position] }
+    var funds = cash.map(amount => Int(amount)), unpaid = 0, paid = List<Int>()
+    for position, contract in cover.contracts { funds[contract.buyer] += hoped[position] }
     for seat, claimed in claims {
-      unpaid += max(claimed - purses[seat], 0)
-      purses[seat] = max(purses[seat] - claimed, 0)
+      unpaid += max(claimed - funds[seat], 0)
+      funds[seat] = max(funds[seat] - claimed, 0)
     }
 
     for position, contract in cover.contracts {
-      paid.push(min(owed[position], purses[contract.seller]))
-      purses[contract.seller] -= paid[position]
+      paid.push(min(owed[position], funds[contract.seller]))
+      funds[contract.seller] -= paid[position]
     }
 
     if paid == hoped {
       expect (payments(settled), settled.unpaid) == (paid, unpaid)
-      for seat in 0..seat_count { expect settled.borne[seat] == cash[seat] - purses[seat] }
+      for seat in 0..seat_count { expect settled.borne[seat] == cash[seat] - funds[seat] }
       return
     }
 
