@@ -1,4 +1,4 @@
-// What the help and the opening lines have to say.
+// What the help, the opening lines and README.md have to say.
 import server/scenarios
 import ./main { replies, transcript }
 
@@ -39,4 +39,22 @@ test "the help says that later deals can raise your worst loss, and what cash it
   expect help.contains(
     "as its spare cash less its levies on all three shafts, or £0 if that's negative."
   )
+}
+
+const readme: Str = embed "../README.md"
+
+test "the example in README.md runs as shown" with scenarios {
+  section = (try readme.cut_text("## A first morning").1).cut_text("\n## ").0
+  var typed = List<Text>(), shown = List<Text>(), is_answer = false
+  for line in section.lines().filter_map(line => line.strip_prefix("    ")) {
+    if is_answer { typed.push(line) } else { shown.push(line) }
+    is_answer = line.starts_with("> ")
+  }
+
+  var found = 0
+  for line in transcript(1, typed).lines() {
+    if shown.get(found) == line { found += 1 }
+  }
+
+  expect not typed.is_empty() and shown[found..] == []
 }
