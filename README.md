@@ -93,9 +93,11 @@ These proofs are about the game's own books, and not about how it reads or print
 ## What's only tested
 
 - An auditor that shares no code with the game reads whole games, and checks what's printed against
-  its own books. That covers the order of play, the journeys, the warnings and the reckoning.
-- Slow models check which cover lapses, the order in which a failing insurer pays, that a circle
-  carries no more than it must, and who bought back their own disaster.
+  its own books. That covers the journeys and the warnings of lapses, that a shift pays its premiums
+  and settles each shaft just once, and that play stops when it should.
+- Slow models check which cover lapses, that a levy never needs rounding, the order in which a
+  failing insurer pays, that a circle carries no more than it must, and who bought back their own
+  disaster.
 - "Worst loss" is compared with what each breakdown really costs, in generated markets.
 - Examples check the reading of your answers, tied bids, the luck, the odds and the prices. Nothing
   proves that the clerk's advice is good.
