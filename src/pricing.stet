@@ -67,6 +67,8 @@ fn View.losses(self, book: Book, scenarios: [Scenario]) -> List<Int> {
   after_bell = @market.cash_after_bell()
   scenarios.map(scenario => {
     bill = book.bill(scenario.outcome)
+    if bill.loss() == 0 { return 0 }
+
     var cash = copy after_bell
     cash[@seat] = bill.loss()
     settle(bill, book.cover, cash).borne[@seat]
